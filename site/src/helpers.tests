@@ -1,0 +1,27 @@
+import ./lexicon { Kind, Lexicon, Link }
+
+// A lexicon that's small enough to search by hand. It has two ways from RENT to MOON:
+//
+//     rent  tent  camp  lamp  moon
+//     rent  coin  corn  horn  tune  moon
+pub fn toy_lexicon() -> Frozen<Lexicon> {
+  rhymes = """
+    rent tent bent
+    camp lamp
+    corn horn
+    moon tune spoon
+    """
+  categories = """
+    money: rent coin debt
+    camping: tent camp
+    light: lamp moon
+    music: horn tune
+    the kitchen: spoon fork
+    sheep: lamb wool
+    """
+  Frozen.of(Lexicon.parse(rhymes, categories))
+}
+
+pub fn via(kind: Kind, word: Str) -> Link { Link { to: word, kind } }
+
+pub fn words_of(route: [Link]) -> Text { route.map(link => link.to).join(" ") }
