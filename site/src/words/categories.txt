@@ -19,10 +19,10 @@ supper: beef broth butter cheese dinner egg feast ham meal meat noodle pickle pi
 drinks: ale beer brew cider cocoa coffee drink gin juice milk punch rum shake sip soda tea water wine
 herbs and spices: basil clove dill ginger herb mace mint pepper sage salt spice thyme zest
 trees: ash bark beech birch bough branch cedar elm fir leaf lime log maple oak palm pine root sap spruce stump tree trunk twig willow
-flowers: bloom bud clover daisy flower heather iris lilac lily lotus petal poppy rose stem thistle thorn tulip violet
+flowers: bloom bud clover daisy flower heather iris lilac lily lotus orchid petal poppy rose stem thistle thorn tulip violet
 the forest: acorn bush den fern glade glen grove hollow moss nest nettle nut shade shrub thicket trail vine wood
 the farm: barn bull calf cattle colt coop cow crop farm field foal goat grain hay hen herd hog horse lamb mare mule ox pig plow ram seed sheep stable straw wheat
-birds: bird chick crane crow dove duck eagle feather finch goose gull hawk hen jay lark loon nest owl parrot quail robin rook sparrow stork swallow swan swift wing wren
+birds: bird chick crane crow dove duck eagle feather finch flamingo goose gull hawk hen jay lark loon nest owl parrot penguin quail robin rook sparrow stork swallow swan swift toucan wing wren
 wild animals: ape bat bear beaver boar camel chimp cub deer doe elk fawn fox giraffe hare lion llama mink mole moose otter rabbit raccoon skunk sloth stag tiger vole wolf yak
 pets: bone bunny cat collar dog fur guppy hound kitten leash mouse parrot paw pet poodle pup puppy purr rabbit rat tail vet
 creepy crawlies: ant bee beetle bug cricket flea fly gnat grub hive mite moth roach slug snail spider tick wasp web worm
@@ -54,3 +54,7 @@ messages: call card chat code ink letter link mail news note phone ping post sig
 quarrels: blame brawl clash fault feud fib fight fuss grudge huff lie rant scold snub spat sulk threat yell
 the arts: art brush clay dance doodle drama draw film frame ink mask paint play poem rhyme scene sketch stage tango verse
 moving about: climb crawl creep drift float fly glide hop jump leap march move prance roam run skip slide soar stroll trot wade walk
+polar lands: aurora glacier iceberg igloo moose penguin reindeer seal sled tundra walrus
+the tropics: coconut flamingo hammock island jungle mango orchid palm parrot toucan volcano
+the circus: acrobat balloon carousel circus clown juggler popcorn stilt trapeze
+legends: centaur dragon griffin mermaid myth phoenix pixie troll unicorn wizard

@@ -67,7 +67,7 @@ bean clean dean green jean keen lean mean queen scene screen seen sheen teen
 beep cheap creep deep heap jeep keep leap peep reap seep sheep sleep steep sweep weep
 beer cheer clear dear deer ear fear gear hear here mere near peer pier rear sear shear sheer smear spear sphere steer tear veer year
 beard weird
-breeze cheese ease freeze please seize sneeze squeeze tease these wheeze
+breeze cheese ease freeze please seize sneeze squeeze tease these trapeze wheeze
 cease crease fleece geese grease lease niece peace piece
 beast east feast least priest yeast
 beat beet bleat cheat eat feat feet fleet greet heat meat meet neat peat seat sheet sleet street suite sweet treat wheat
@@ -79,7 +79,7 @@ edge hedge ledge pledge sledge wedge
 chef clef deaf
 cleft left theft
 beg egg keg leg peg
-bell cell dell dwell fell gel hotel sell shell smell spell swell tell well yell
+bell carousel cell dell dwell fell gel hotel sell shell smell spell swell tell well yell
 elf self shelf
 held meld weld
 field shield wield yield

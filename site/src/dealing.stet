@@ -1,0 +1,46 @@
+// Makes up each night from its number, so that it's the same night for everyone.
+import random
+import ./lexicon { Lexicon, Link }
+import ./night { Night, Plan }
+import ./search { leads_to, shortest_route }
+import ./stories { stories }
+
+pub type NightNumber = Int where it >= 1
+
+table earlier_worry_count(number: NightNumber) -> Int {
+  1..=2 => 2
+  3..=5 => 3
+  6..=9 => 4
+  else  => 5
+}
+
+pub spec fn can_be_won(night: Night) -> Bool {
+  any route: List<Link> { leads_to(night.mind, night.start, route, night.dream) }
+}
+
+fn best_route(night: Night) -> List<Link>? { shortest_route(night.mind, night.start, night.dream) }
+
+// Each earlier worry is put where it spoils the best route so far, if one can be.
+pub fn deal(lexicon: Frozen<Lexicon>, number: NightNumber) -> Plan {
+  claim can_be_won(Night(lexicon, result))
+
+  story = stories[(number - 1) % stories.size]
+  var plan = Plan { nag: story.nag, earlier: [], dream: story.dream }
+  var route = best_route(Night(lexicon, plan)) else panic("every story has a route")
+  var rng = random.new(number)
+  var candidates = stories.map(other => other.nag)
+  rng.shuffle(edit candidates)
+
+  mind = Night(lexicon, plan).mind
+  candidates.retain(word => not mind.is_near(word, plan.nag) and not mind.is_near(word, plan.dream))
+  while plan.earlier.size < earlier_worry_count(number) and not candidates.is_empty() {
+    invariant can_be_won(Night(lexicon, plan))
+
+    spoiler = candidates.find_where(word => route.any(link => mind.is_near(word, link.to)))
+    harder = Plan { ..plan, earlier: plan.earlier + [Text(candidates.remove(spoiler else 0))] }
+    route = best_route(Night(lexicon, harder)) else continue
+    plan = harder
+  }
+
+  plan
+}
