@@ -1,12 +1,14 @@
 // The words that the sleeper knows, and the links between them.
+import json { Json }
 
 const rhymes_file: Str = embed "words/rhymes.txt"
 const categories_file: Str = embed "words/categories.txt"
 
 pub type Kind = letter | rhyme | category
+pub Kind is Json
 
 // A way out of some word. Two words that are linked in several ways have a Link for each.
-pub data Link { to: Text, kind: Kind }
+pub data Link is Json { to: Text, kind: Kind }
 
 pub data Category { name: Text, words: List<Text> }
 

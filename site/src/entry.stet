@@ -1,0 +1,33 @@
+// Makes sense of a word that the player has typed.
+import unicode
+import ./lexicon { Kind, Link }
+import ./night { Night }
+
+pub type Problem =
+  | blank
+  | unknown
+  | same_word
+  | unlinked
+  | just_used(Kind)  // It's linked, but only in the way that the last step was.
+
+pub fn tidy(typed: Str) -> Text { unicode.lower(unicode.trim(typed)) }
+
+// The links by which the sleeper could step to this word.
+pub fn links_to(night: Night, word: Str) -> List<Link> {
+  claim every kind: Kind {
+    result.has(Link { to: word, kind }) == night.mind.allows(night.place(), Link { to: word, kind })
+  }
+
+  links = night.mind.lexicon.links_from(night.place().word)
+  links.filter(link => link.to == word and night.mind.allows(night.place(), link))
+}
+
+// Why a word has no such link.
+pub fn problem_with(night: Night, word: Str) -> Problem {
+  here = night.place().word
+  if word.is_empty() { return :blank }
+  if word == here { return :same_word }
+  if not night.mind.lexicon.knows(word) { return :unknown }
+  kind = night.mind.lexicon.kinds_between(here, word).first() else return :unlinked
+  :just_used(kind)
+}

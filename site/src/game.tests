@@ -1,0 +1,31 @@
+import ./helpers { toy_lexicon, via, words_of }
+
+const plan = Plan { nag: "rent", earlier: ["lamb"], dream: "moon" }
+
+fn played(moves: List<Move>) -> Game { replay(toy_lexicon(), Record { number: 1, plan, moves }) }
+
+test "a replay skips the moves that the rules refuse" {
+  game = played([
+    :back, :step(via(:letter, "moon")), :step(via(:rhyme, "tent")), :step(via(:rhyme, "bent")),
+  ])
+  expect words_of(game.night.chain) == "tent" and game.clock() == "11:03"
+  expect game.latest == :drifted("rent", via(:rhyme, "tent"))
+}
+
+test "steps, sheep and jolts move the clock, but a sheep counts once at each word" {
+  game = played([
+    :count_sheep,
+    :count_sheep,
+    :step(via(:rhyme, "tent")),
+    :step(via(:category, "camp")),
+    :step(via(:rhyme, "lamp")),
+    :back,
+  ])
+  expect (game.sheep, game.jolts.size, game.clock()) == (1, 1, "11:41")
+  expect game.latest == :let_go("tent")
+}
+
+test "the clock goes past midnight and round again" {
+  at = [0, 59, 60, 125, 780].map(minutes_awake => Game { ..played([]), minutes_awake }.clock())
+  expect at == ["11:00", "11:59", "12:00", "1:05", "12:00"]
+}
