@@ -1,0 +1,55 @@
+// The field where the player types the next word.
+import ./entry { links_to, problem_with, tidy }
+import ./lexicon { Link }
+import ./state
+import ./wording { complaint, loud }
+
+pub view WordField() {
+  var typed = ""
+  var refusal = ""
+  live here = state.night.place().word
+  live links = links_to(state.night, tidy(@typed))
+
+  fn submit() {
+    if @links.first() is some(link) { return drift(link) }
+    word = tidy(@typed)
+    @refusal = complaint(problem_with(state.night, word), @here, word)
+  }
+
+  fn drift(link: Link) {
+    state.play(:step(link))
+    Window.focus("next-word")
+  }
+
+  task start_afresh {
+    restart on state.moves_made
+
+    @typed = ""
+    @refusal = ""
+  }
+
+  <form class="word-field" on.submit={submit()}>
+    <input
+      id="next-word"
+      aria-label="Next word"
+      aria-describedby="refusal"
+      placeholder="Where does {loud(@here)} lead?"
+      maxlength="24"
+      autocomplete="off"
+      autocapitalize="none"
+      spellcheck="false"
+      value={edit @typed}
+      on.input={@refusal = ""}
+    />
+    <button class="primary">
+      if @links.first() is some(link) { "Drift by {link.kind.name}" } else { "Drift" }
+    </button>
+    // A word may be linked in several ways, and the one that's used can't be used next.
+    for i, link in @links key i {
+      if i > 0 {
+        <button type="button" on.click={drift(link)}>"or by {link.kind.name}"</button>
+      }
+    }
+    <p id="refusal" role="status">{@refusal}</p>
+  </form>
+}

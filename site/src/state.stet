@@ -1,0 +1,20 @@
+// What the page knows. Only the moves are stored, and everything else follows from them.
+import json { Json }
+import storage
+import ./dealing { deal }
+import ./game { Move, Record, replay }
+import ./lexicon { english }
+
+data Diary is Json { tonight: Record }
+
+const first_night = Record { number: 1, plan: deal(Frozen.of(english()), 1) }
+
+pub live words = Frozen.of(english())
+live diary = storage.slot("diary", Diary { tonight: first_night })
+
+pub live played = replay(@words, @diary.value.tonight)
+pub live night = @played.night
+pub live outlook = @night.outlook()
+pub live moves_made = (@diary.value.tonight.number, @diary.value.tonight.moves.size)
+
+pub fn play(move: Move) { @diary.change(it => it.tonight.moves.push(move)) }

@@ -1,0 +1,58 @@
+// How the page puts links and mistakes into words.
+import ./entry { Problem }
+import ./lexicon { Kind, Lexicon }
+
+pub fn loud(word: Str) -> Text { word.upper_ascii() }
+
+pub table instruction(kind: Kind) -> Str {
+  :letter   => "Change a letter"
+  :rhyme    => "Find a rhyme"
+  :category => "Name one of a kind"
+}
+
+// Where the first letter that differs is.
+pub fn changed_position(from: Str, to: Str) -> Int? {
+  for at in 0..min(from.size, to.size) {
+    if from[at] != to[at] { return at }
+  }
+
+  none
+}
+
+fn letter_change(from: Str, to: Str) -> Text {
+  at = changed_position(from, to) else panic("a letter link joins words that differ")
+  "{loud(from[at..at + 1])} → {loud(to[at..at + 1])}"
+}
+
+fn category_between(lexicon: Lexicon, from: Str, to: Str) -> Text {
+  lexicon.shared_category(from, to) else panic("a category link joins words that share one")
+}
+
+// A link's name, short enough to write on it.
+pub fn link_name(lexicon: Lexicon, from: Str, to: Str, kind: Kind) -> Text {
+  match kind {
+    :letter => "letter {letter_change(from, to)}"
+    :rhyme => "rhyme"
+    :category => category_between(lexicon, from, to)
+  }
+}
+
+// How one word stands to another, to go between the two in a sentence.
+pub fn relation(lexicon: Lexicon, word: Str, other: Str, kind: Kind) -> Text {
+  match kind {
+    :letter => "is one letter from"
+    :rhyme => "rhymes with"
+    :category => "shares the category “{category_between(lexicon, word, other)}” with"
+  }
+}
+
+pub fn complaint(problem: Problem, here: Str, word: Str) -> Text {
+  match problem {
+    :blank => "Type a word that’s linked to {loud(here)}, or pick one below."
+    :unknown => "The sleeper is too tired to think of “{word}”. Try a plainer word."
+    :same_word => "You’re already thinking of {loud(here)}."
+    :unlinked => "No letter, rhyme or category links {loud(here)} to {loud(word)}."
+    :just_used(kind) =>
+      "{loud(word)} would be two {kind.name} links running. Use another kind first."
+  }
+}
