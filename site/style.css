@@ -43,17 +43,8 @@ h1, h2, h3 { font-weight: 500 }
 .masthead h1 { font-size: 1.6rem; font-style: italic }
 .night-number { color: var(--faint) }
 
-.mind {
-  display: flex;
-  flex-direction: column;
-  gap: 0.75rem;
-  padding: 1.25rem 1.5rem;
-  border-radius: 2rem;
-  background: var(--panel);
-}
-
-.current { font-size: 3.6rem; line-height: 1; letter-spacing: 0.14em; text-align: center }
-.note { color: var(--faint); text-align: center }
+.awake { display: grid; flex: 1; grid-template-columns: minmax(18rem, 25rem) 1fr; gap: 2rem }
+.bedside { display: flex; flex-direction: column; gap: 1rem }
 
 @media (prefers-reduced-motion: reduce) {
   *, ::before, ::after { animation: none !important; transition: none !important }

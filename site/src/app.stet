@@ -1,8 +1,6 @@
-import ./asking { WordField }
 import ./state
-import ./stories { thought_about }
-import ./trail { Trail }
-import ./wording { loud, relation }
+import ./thinking { Thinking }
+import ./worries { Worries }
 
 view Page() {
   <div class="page dark">
@@ -11,22 +9,8 @@ view Page() {
       <p class="night-number">"Night {state.played.number}"</p>
     </header>
     <main class="awake">
-      <section class="mind" aria-label="The sleeper’s thoughts">
-        <Trail/>
-        <h2 class="current">{loud(state.night.place().word)}</h2>
-        <p class="note" role="status"><Note/></p>
-        <WordField/>
-      </section>
+      <div class="bedside"><Worries/></div>
+      <Thinking/>
     </main>
   </div>
-}
-
-view Note() {
-  match state.played.latest {
-    :began => if thought_about(state.night.start.word) is some(thought) { <em>{thought}</em> }
-    :drifted(
-      from, link,
-    ) => "{loud(link.to)} {relation(state.words, link.to, from, link.kind)} {loud(from)}."
-    else => ""
-  }
 }

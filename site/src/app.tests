@@ -15,9 +15,9 @@ test "each step names the link that allowed it" {
   expect tab.texts(css(".note")) == ["REST is one letter from RENT."]
   drift_to(tab, "dream")
   expect tab.texts(css(".note")) == ["DREAM shares the category “bedtime” with REST."]
-  drift_to(tab, "scheme")
-  expect tab.texts(css(".note")) == ["SCHEME rhymes with DREAM."]
-  expect chain(tab) == "RENT REST DREAM SCHEME"
+  drift_to(tab, "seem")
+  expect tab.texts(css(".note")) == ["SEEM rhymes with DREAM."]
+  expect chain(tab) == "RENT REST DREAM SEEM"
   expect tab.texts(css(".join:not(.ahead)")) == ["letter N → S", "bedtime", "rhyme"]
 }
 

@@ -17,8 +17,8 @@ pub view WordField() {
   }
 
   fn drift(link: Link) {
-    state.play(:step(link))
     Window.focus("next-word")
+    state.play(:step(link))
   }
 
   task start_afresh {

@@ -18,3 +18,13 @@ pub live outlook = @night.outlook()
 pub live moves_made = (@diary.value.tonight.number, @diary.value.tonight.moves.size)
 
 pub fn play(move: Move) { @diary.change(it => it.tonight.moves.push(move)) }
+
+pub fn begin_fresh_night() {
+  // The count can only run out if the saved text was changed by hand.
+  number = @played.number.checked_add(1) else 1
+  begin(Record { number, plan: deal(@words, number) })
+}
+
+pub fn begin_same_night() { begin(Record { ..@diary.value.tonight, moves: [] }) }
+
+fn begin(record: Record) { @diary.change(it => it.tonight = record) }

@@ -56,3 +56,11 @@ pub fn complaint(problem: Problem, here: Str, word: Str) -> Text {
       "{loud(word)} would be two {kind.name} links running. Use another kind first."
   }
 }
+
+// Gives "A", "A and B" or "A, B and C".
+pub fn listed(items: [Text]) -> Text {
+  if items.size < 2 { return items.join("") }
+  "{items[..items.size - 1].join(", ")} and {items[items.size - 1]}"
+}
+
+expect listed([]) == "" and listed(["a"]) == "a" and listed(["a", "b", "c"]) == "a, b and c"

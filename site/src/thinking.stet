@@ -1,0 +1,65 @@
+// The sleeper's thought bubble, where the game is played.
+import icons { Icon }
+import ./asking { WordField }
+import ./sleepless { Sleepless }
+import ./state
+import ./stories { thought_about }
+import ./trail { Trail }
+import ./wording { changed_position, loud, relation }
+import ./worries { JoltCard }
+
+pub view Thinking() {
+  <section class="mind" aria-label="The sleeper’s thoughts">
+    <Trail/>
+    if state.played.latest is :jolted(jolt) {
+      <JoltCard jolt={jolt} key={state.played.jolts.size}/>
+    }
+    if state.outlook is :cut_off {
+      <Sleepless/>
+    } else {
+      <div class="focus">
+        <button
+          class="ghost small"
+          disabled={state.night.chain.is_empty()}
+          on.click={state.play(:back)}
+        >
+          <Icon name={icons.undo_2}/>
+          "Step back"
+        </button>
+        <CurrentWord/>
+      </div>
+      <p class="note" role="status">{note()}</p>
+      <WordField/>
+    }
+  </section>
+}
+
+// After a change of one letter, that letter stands out.
+view CurrentWord() {
+  live word = state.night.place().word
+  live changed = if state.played.latest is :drifted(from, link) and link.kind == :letter {
+    changed_position(from, link.to)
+  } else {
+    none
+  }
+
+  <h2 class="current" class.nag={state.night.chain.is_empty()} aria-label={@word} key={@word}>
+    for i, letter in loud(@word).bytes key i {
+      <span class.letter={@changed == i} style.animation-delay="{i * 50}ms">"{Char(letter)}"</span>
+    }
+  </h2>
+}
+
+fn note() -> Text {
+  here = loud(state.night.place().word)
+  latest = match state.played.latest {
+    :began => Text(thought_about(state.night.start.word) else "")
+    :drifted(from, link) => "{here} {relation(state.words, link.to, from, link.kind)} {loud(from)}."
+    :jolted(_) => "You lie back down, thinking of {here}."
+    :let_go(word) => "You let go of {loud(word)}."
+    :counted_sheep => ""
+  }
+
+  if state.outlook is not :dead_end { return latest }
+  "{latest} There’s no calm way on from here, so step back."
+}
