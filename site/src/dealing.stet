@@ -7,6 +7,9 @@ import ./stories { stories }
 
 pub type NightNumber = Int where it >= 1
 
+// This is written out so that the page needn't deal it each time that it opens.
+pub const first_plan = Plan { nag: "rent", earlier: ["lie", "roof"], dream: "comet" }
+
 table earlier_worry_count(number: NightNumber) -> Int {
   1..=2 => 2
   3..=5 => 3

@@ -1,8 +1,8 @@
 import ./lexicon { english }
 
-test "the first night is about the rent, and is the same every time" {
+test "the first night is written out as it would be dealt" {
   lexicon = Frozen.of(english())
-  expect deal(lexicon, 1) == Plan { nag: "rent", earlier: ["lie", "roof"], dream: "comet" }
+  expect deal(lexicon, 1) == first_plan
 }
 
 test "every story makes a night of at least four links, with its full share of worries" {

@@ -1,20 +1,25 @@
 // What the page knows. Only the moves are stored, and everything else follows from them.
 import json { Json }
 import storage
-import ./dealing { deal }
+import ./dealing { deal, first_plan }
 import ./game { Move, Record, replay }
 import ./lexicon { english }
 
 data Diary is Json { tonight: Record }
 
-const first_night = Record { number: 1, plan: deal(Frozen.of(english()), 1) }
-
 pub live words = Frozen.of(english())
-live diary = storage.slot("diary", Diary { tonight: first_night })
+live diary = storage.slot("diary", Diary { tonight: Record { number: 1, plan: first_plan } })
 
 pub live played = replay(@words, @diary.value.tonight)
 pub live night = @played.night
 pub live outlook = @night.outlook()
+
+pub live hint = if @played.latest is :counted_sheep and @outlook is :drifting(route) {
+  route.first()
+} else {
+  none
+}
+
 pub live moves_made = (@diary.value.tonight.number, @diary.value.tonight.moves.size)
 
 pub fn play(move: Move) { @diary.change(it => it.tonight.moves.push(move)) }

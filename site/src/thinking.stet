@@ -1,16 +1,18 @@
 // The sleeper's thought bubble, where the game is played.
 import icons { Icon }
 import ./asking { WordField }
+import ./lanes { Lanes }
 import ./sleepless { Sleepless }
 import ./state
 import ./stories { thought_about }
-import ./trail { Trail }
+import ./trail { Trail, WaysIn }
 import ./wording { changed_position, loud, relation }
 import ./worries { JoltCard }
 
 pub view Thinking() {
   <section class="mind" aria-label="The sleeper’s thoughts">
     <Trail/>
+    if state.outlook is not :cut_off { <WaysIn/> }
     if state.played.latest is :jolted(jolt) {
       <JoltCard jolt={jolt} key={state.played.jolts.size}/>
     }
@@ -27,9 +29,18 @@ pub view Thinking() {
           "Step back"
         </button>
         <CurrentWord/>
+        <button
+          class="ghost small"
+          disabled={state.hint is not none or state.outlook is :dead_end}
+          on.click={state.play(:count_sheep)}
+        >
+          <Icon name={icons.lightbulb}/>
+          "Count a sheep"
+        </button>
       </div>
       <p class="note" role="status">{note()}</p>
       <WordField/>
+      <Lanes/>
     }
   </section>
 }
@@ -57,9 +68,14 @@ fn note() -> Text {
     :drifted(from, link) => "{here} {relation(state.words, link.to, from, link.kind)} {loud(from)}."
     :jolted(_) => "You lie back down, thinking of {here}."
     :let_go(word) => "You let go of {loud(word)}."
-    :counted_sheep => ""
+    :counted_sheep => sheep_says()
   }
 
   if state.outlook is not :dead_end { return latest }
   "{latest} There’s no calm way on from here, so step back."
+}
+
+fn sheep_says() -> Text {
+  link = state.hint else return "The sheep is lost too."
+  "A sheep hops the fence and murmurs, “Try {loud(link.to)}, by {link.kind.name}.”"
 }

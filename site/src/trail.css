@@ -34,3 +34,12 @@ li:last-child { flex: 1 }
 }
 
 .ahead { flex: 1; border-bottom: 1px dashed var(--line); color: var(--gold) }
+
+.ways-in { display: block; margin: 0; padding-bottom: 0.75rem; border-bottom: 1px solid var(--line); font-size: 0.85rem; text-align: right }
+dt, dd { display: inline; margin: 0; font: inherit }
+dt { margin-right: 0.3em; color: var(--tone) }
+dd { color: var(--faint) }
+
+@media (max-width: 56rem) {
+  .ways-in { text-align: left }
+}

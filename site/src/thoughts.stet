@@ -1,0 +1,33 @@
+// Chooses which of a word's links to put in front of the player.
+import random
+import ./lexicon { Kind, Link }
+import ./night { Night }
+
+pub const handful = 6
+
+// Every word that the sleeper could step to by this kind of link. Some of them may jolt.
+pub fn all_thoughts(night: Night, kind: Kind) -> List<Text> {
+  claim every word in result { night.mind.allows(night.place(), Link { to: word, kind }) }
+
+  here = night.place()
+  links = night.mind.lexicon.links_from(here.word)
+  links.filter(link => link.kind == kind and night.mind.allows(here, link)).map(link => link.to)
+}
+
+// A handful of the words, always with the `wanted` ones that are among them. They're in
+// alphabetical order, so that a word's place gives nothing away.
+pub fn some_thoughts(words: [Text], wanted: [Text], seed: Int) -> List<Text> {
+  var shuffled: List<Text> = words, rng = random.new(seed)
+  rng.shuffle(edit shuffled)
+  shuffled.sort_by(word => not wanted.has(word))
+  shuffled.truncate(handful)
+  shuffled.sorted()
+}
+
+test "a handful is sorted, and keeps the words that are wanted" (seed: Int) {
+  words: List<Text> = ["i", "h", "g", "f", "e", "d", "c", "b", "a"]
+  chosen = some_thoughts(words, ["a", "i", "z"], seed)
+  expect Set.of(chosen).size == 6 and chosen[0] == "a" and chosen[5] == "i"
+  expect chosen == chosen.sorted() and chosen.all(word => words.has(word))
+  expect some_thoughts(words[..2], [], seed) == ["h", "i"]
+}
