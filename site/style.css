@@ -27,7 +27,11 @@ body {
     linear-gradient(#0d1030, #151541);
 }
 
-h1, h2, h3 { font-weight: 500 }
+h1, h2, h3 { margin: 0; font-family: var(--font-heading); font-weight: 500 }
+p { margin: 0 }
+
+button:not(.primary, .ghost, .link, .plain) { border-color: var(--line); background: #2c3072 }
+button:not(.primary, .ghost, .link, .plain):hover { background: #393d88 }
 
 .page {
   display: flex;
@@ -37,6 +41,8 @@ h1, h2, h3 { font-weight: 500 }
   min-height: 100dvh;
   margin: 0 auto;
   padding: 1rem 1.5rem 1.5rem;
+  color: inherit;
+  background: none;
 }
 
 .masthead { display: flex; flex-wrap: wrap; align-items: baseline; gap: 0.25rem 1rem }
@@ -44,7 +50,14 @@ h1, h2, h3 { font-weight: 500 }
 .night-number { color: var(--faint) }
 
 .awake { display: grid; flex: 1; grid-template-columns: minmax(18rem, 25rem) 1fr; gap: 2rem }
-.bedside { display: flex; flex-direction: column; gap: 1rem }
+.bedside { display: flex; flex-direction: column; justify-content: space-between; gap: 1rem; align-self: start; min-height: min(44rem, 100dvh - 6.5rem) }
+
+@media (max-width: 56rem) {
+  .page { gap: 0.5rem; padding: 0.75rem }
+  .masthead h1 { font-size: 1.3rem }
+  .awake { grid-template: auto 1fr / minmax(0, 1fr); gap: 0.5rem }
+  .bedside { display: grid; grid-template-columns: 1fr min(38vw, 14rem); align-items: center; gap: 0.25rem; min-height: 0 }
+}
 
 @media (prefers-reduced-motion: reduce) {
   *, ::before, ::after { animation: none !important; transition: none !important }

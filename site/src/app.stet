@@ -1,3 +1,4 @@
+import ./bedroom { Bedroom }
 import ./state
 import ./thinking { Thinking }
 import ./worries { Worries }
@@ -9,7 +10,7 @@ view Page() {
       <p class="night-number">"Night {state.played.number}"</p>
     </header>
     <main class="awake">
-      <div class="bedside"><Worries/></div>
+      <div class="bedside"><Worries/><Bedroom/></div>
       <Thinking/>
     </main>
   </div>

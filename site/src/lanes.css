@@ -1,4 +1,4 @@
-.lanes { display: grid; flex: 1; grid-template-columns: repeat(3, minmax(0, 1fr)); gap: 0.75rem; outline: none }
+.lanes { display: grid; min-height: 17rem; grid-template-columns: repeat(3, minmax(0, 1fr)); gap: 0.75rem; outline: none }
 
 .lane {
   display: flex;
@@ -52,7 +52,7 @@ p { margin-top: 2rem; color: var(--faint); font-size: 0.9rem; font-style: italic
 @keyframes arrive { from { opacity: 0; translate: 0 0.6rem } }
 
 @media (max-width: 40rem) {
-  .lanes { grid-template-columns: 1fr; align-content: start; gap: 0.25rem }
+  .lanes { min-height: 0; grid-template-columns: 1fr; align-content: start; gap: 0.25rem }
   .lane { padding-inline: 0.25rem }
   .thoughts { grid-template-columns: repeat(3, minmax(0, 1fr)) }
   p { margin: 0 }

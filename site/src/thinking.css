@@ -8,14 +8,24 @@
   background: var(--panel);
 }
 
-.focus { display: grid; grid-template-columns: 1fr auto 1fr; align-items: center; gap: 0.5rem; margin-top: 0.75rem }
+.focus { display: grid; grid-template-columns: 1fr auto 1fr; align-items: center; gap: 0.5rem; margin-top: auto }
 .focus button { justify-self: start; color: var(--faint) }
 .focus button:last-child { justify-self: end }
 
-.current { font-size: 3.6rem; line-height: 1; letter-spacing: 0.12em; text-align: center; text-shadow: 0 0 2rem #8f8cf5 }
+.current { font-size: 4rem; line-height: 1; letter-spacing: 0.12em; text-align: center; text-shadow: 0 0 2rem #8f8cf5 }
 .current.nag { color: var(--worry); text-shadow: none }
 .current span { display: inline-block; animation: surface 0.6s backwards }
 .current .letter { color: var(--tone) }
-.note { color: var(--faint); text-align: center }
+.note { margin-bottom: auto; color: var(--faint); font-size: 1.05rem; text-align: center }
+
+.premise { max-width: 38rem; margin: auto auto 0; font: italic 1.25rem/1.4 var(--font-heading); text-align: center }
+.premise + .focus { margin-top: 0 }
+.aim { display: block; margin-top: 0.5rem; font-size: 0.9rem }
 
 @keyframes surface { from { opacity: 0; translate: 0 0.2em; filter: blur(6px) } }
+
+@media (max-width: 40rem) {
+  .mind { padding: 0.9rem 0.75rem; border-radius: 1.5rem }
+  .focus { grid-template-columns: 1fr 1fr; margin-top: 0 }
+  .current { grid-area: 2 / span 2; font-size: 2.6rem }
+}

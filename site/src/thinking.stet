@@ -19,6 +19,9 @@ pub view Thinking() {
     if state.outlook is :cut_off {
       <Sleepless/>
     } else {
+      if state.played.latest is :began {
+        <p class="premise">"It’s late, and the sleeper can’t stop thinking about"</p>
+      }
       <div class="focus">
         <button
           class="ghost small"
@@ -38,7 +41,14 @@ pub view Thinking() {
           "Count a sheep"
         </button>
       </div>
-      <p class="note" role="status">{note()}</p>
+      <p class="note" role="status">
+        {note()}
+        if state.played.latest is :began {
+          <span class="aim">
+            " Drift from word to word until you reach {loud(state.night.dream)}, never by the same kind of link twice running."
+          </span>
+        }
+      </p>
       <WordField/>
       <Lanes/>
     }

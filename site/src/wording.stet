@@ -7,7 +7,7 @@ pub fn loud(word: Str) -> Text { word.upper_ascii() }
 pub table instruction(kind: Kind) -> Str {
   :letter   => "Change a letter"
   :rhyme    => "Find a rhyme"
-  :category => "Name one of a kind"
+  :category => "Share a category"
 }
 
 // Where the first letter that differs is.

@@ -49,7 +49,10 @@ fn point(angle: F64, radius: F64) -> Text {
 }
 
 pub view JoltCard(jolt: Jolt) {
-  <div class="jolt" role="alert">
+  // On a phone, the word that was tapped may be far below this card.
+  task come_into_view { Window.scroll_into_view("jolt") }
+
+  <div class="jolt" id="jolt" role="alert">
     <h2>"Jolted awake!"</h2>
     for cause in jolt.causes key cause.worry { <Connection word={jolt.word} cause={cause}/> }
     <p class="aftermath">{aftermath(jolt)}</p>
