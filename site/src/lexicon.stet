@@ -33,7 +33,8 @@ pub fn Lexicon.parse(rhymes: Str, categories: Str) -> Lexicon {
   Lexicon { links, categories: named }
 }
 
-fn entries(file: Str) -> List<Str> {
+// The lines of a file in words/, without its comments.
+pub fn entries(file: Str) -> List<Str> {
   file.lines().filter(line => not line.is_blank() and not line.starts_with("#"))
 }
 
