@@ -1,4 +1,5 @@
 import ./bedroom { Bedroom }
+import ./dreamscape { Dreamscape }
 import ./state
 import ./thinking { Thinking }
 import ./worries { Worries }
@@ -9,9 +10,13 @@ view Page() {
       <h1>"Drifting Off to Sleep"</h1>
       <p class="night-number">"Night {state.played.number}"</p>
     </header>
-    <main class="awake">
-      <div class="bedside"><Worries/><Bedroom/></div>
-      <Thinking/>
-    </main>
+    if state.night.is_asleep() {
+      <main class="asleep"><Dreamscape game={state.played}/></main>
+    } else {
+      <main class="awake">
+        <div class="bedside"><Worries/><Bedroom/></div>
+        <Thinking/>
+      </main>
+    }
   </div>
 }

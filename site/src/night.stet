@@ -40,6 +40,9 @@ pub fn Night.new(lexicon: Frozen<Lexicon>, plan: Plan) -> Night {
 
 pub fn Night.place(self) -> Place { end_of(@start, @chain) }
 
+// The nagging thought, and then each word of the chain.
+pub fn Night.words(self) -> List<Text> { [@start.word] + @chain.map(link => link.to) }
+
 pub fn Night.is_asleep(self) -> Bool { @place().word == @dream }
 
 pub fn Night.step(edit self, link: Link) -> Outcome {

@@ -40,7 +40,8 @@
 🌬️ wind breeze gale gust air blow blew
 🔥 fire flame blaze burn heat hot ember flare
 💧 drop drip dew water wet damp leak tear
-⛺ tent camp
+⛺ tent
+🏕️ camp
 🏦 bank vault
 💵 cash bill pay paid money dollar wage
 🪙 coin cent dime nickel gold
