@@ -21,7 +21,9 @@ pub spec fn can_be_won(night: Night) -> Bool {
   any route: List<Link> { leads_to(night.mind, night.start, route, night.dream) }
 }
 
-fn best_route(night: Night) -> List<Link>? { shortest_route(night.mind, night.start, night.dream) }
+pub fn best_route(night: Night) -> List<Link>? {
+  shortest_route(night.mind, night.start, night.dream)
+}
 
 // Each earlier worry is put where it spoils the best route so far, if one can be.
 pub fn deal(lexicon: Frozen<Lexicon>, number: NightNumber) -> Plan {

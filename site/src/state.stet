@@ -1,9 +1,10 @@
 // What the page knows. Only the moves are stored, and everything else follows from them.
 import json { Json }
 import storage
-import ./dealing { deal, first_plan }
+import ./dealing { best_route, deal, first_plan }
 import ./game { Move, Record, replay }
-import ./lexicon { english }
+import ./lexicon { Link, english }
+import ./night { Night }
 
 data Diary is Json { tonight: Record }
 
@@ -21,6 +22,12 @@ pub live hint = if @played.latest is :counted_sheep and @outlook is :drifting(ro
 }
 
 pub live moves_made = (@diary.value.tonight.number, @diary.value.tonight.moves.size)
+
+// The shortest route that there was before any jolts. It's for a night that has been won.
+pub fn best_at_bedtime() -> List<Link> {
+  best_route(Night(@words, @diary.value.tonight.plan))
+    else panic("a night that was won has a route")
+}
 
 pub fn play(move: Move) { @diary.change(it => it.tonight.moves.push(move)) }
 

@@ -19,19 +19,22 @@ pub fn changed_position(from: Str, to: Str) -> Int? {
   none
 }
 
-fn letter_change(from: Str, to: Str) -> Text {
+pub fn changed_letters(from: Str, to: Str) -> (Text, Text) {
   at = changed_position(from, to) else panic("a letter link joins words that differ")
-  "{loud(from[at..at + 1])} → {loud(to[at..at + 1])}"
+  (loud(from[at..at + 1]), loud(to[at..at + 1]))
 }
 
-fn category_between(lexicon: Lexicon, from: Str, to: Str) -> Text {
+pub fn category_between(lexicon: Lexicon, from: Str, to: Str) -> Text {
   lexicon.shared_category(from, to) else panic("a category link joins words that share one")
 }
 
 // A link's name, short enough to write on it.
 pub fn link_name(lexicon: Lexicon, from: Str, to: Str, kind: Kind) -> Text {
   match kind {
-    :letter => "letter {letter_change(from, to)}"
+    :letter => {
+      (lost, found) = changed_letters(from, to)
+      "letter {lost} → {found}"
+    }
     :rhyme => "rhyme"
     :category => category_between(lexicon, from, to)
   }

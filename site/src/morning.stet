@@ -1,0 +1,58 @@
+// The end of a night on which the sleeper got to sleep.
+import icons { Icon }
+import widgets/toasts
+import ./bedroom { Bedroom }
+import ./dreamscape { Dreamscape }
+import ./game { Game }
+import ./lexicon { Link }
+import ./night { Night }
+import ./state
+import ./telling { tell }
+import ./wording { loud }
+
+pub view Asleep() {
+  live game = state.played
+
+  task show_from_top { Window.scroll_to("top") }
+
+  <main class="asleep" tabindex="-1" autofocus>
+    <header>
+      <h2>"Asleep at {@game.clock()}, dreaming of " <em>{loud(@game.night.dream)}</em></h2>
+      <div class="row">
+        <button on.click={copy_dream(@game)}><Icon name={icons.copy_icon}/>"Copy the dream"</button>
+        <button on.click={state.begin_same_night()}>"Try this night again"</button>
+        <button class="primary" on.click={state.begin_fresh_night()}>"Start a fresh night"</button>
+      </div>
+    </header>
+    <Dreamscape game={@game}/>
+    <div class="afterword">
+      <Bedroom/>
+      <p class="story">{tell(@game.night)}</p>
+      <div>
+        <dl>
+          <div><dt>"Links"</dt><dd>{@game.night.chain.size}</dd></div>
+          <div><dt>"Jolts"</dt><dd>{@game.jolts.size}</dd></div>
+          <div><dt>"Sheep"</dt><dd>{@game.sheep}</dd></div>
+        </dl>
+        <p class="verdict">{verdict(@game.night, state.best_at_bedtime())}</p>
+      </div>
+    </div>
+  </main>
+}
+
+fn verdict(night: Night, best: [Link]) -> Text {
+  if night.chain.size <= best.size { return "There was no shorter way." }
+  words = [night.start.word] + best.map(link => link.to)
+  "It could be done in {best.size.with_noun("link", "links")}: {loud(words.join(" → "))}."
+}
+
+action copy_dream(game: Game) {
+  skip if running
+
+  text = "Drifting Off to Sleep, night {game.number}: asleep at {game.clock()}.\n{tell(game.night)}"
+  if await Clipboard.write(text) {
+    toasts.show("The dream is copied.", kind: :success)
+  } else {
+    toasts.show("This browser wouldn’t copy it.", kind: :error)
+  }
+}
