@@ -34,12 +34,10 @@ pub view Dreamscape(game: Game) {
       height={@frame.height}
     />
     for i, link in game.night.chain key i {
+      path = ribbon(@frame.points[i], @frame.points[i + 1])
       <g class="passage {link.kind.name}" style.animation-delay="{@beat * i + @beat / 2}ms">
-        <Ribbon
-          from={@frame.points[i]}
-          to={@frame.points[i + 1]}
-          name={link_name(state.words, @words[i], link.to, link.kind)}
-        />
+        <path class="halo" d={path}/>
+        <path class="ribbon" d={path}/>
       </g>
     }
     for i, word in @words key i {
@@ -57,20 +55,26 @@ pub view Dreamscape(game: Game) {
         </g>
       </g>
     }
+    // The names are drawn last, so that no bubble covers a long one.
+    for i, link in game.night.chain key i {
+      <g class="passage {link.kind.name}" style.animation-delay="{@beat * i + @beat / 2}ms">
+        <LinkName
+          middle={@frame.points[i].halfway_to(@frame.points[i + 1])}
+          name={link_name(state.words, @words[i], link.to, link.kind)}
+        />
+      </g>
+    }
     <Flock count={game.sheep} width={@frame.width} y={@frame.height - 18.0}/>
   </svg>
 }
 
 fn is_phone() -> Bool { Window.size().0 < 700 }
 
-view Ribbon(from: Point, to: Point, name: Str) {
-  live middle = from.halfway_to(to)
-  live width = 22.0 + 7.0 * F64(name.char_count())
+view LinkName(middle: Point, name: Str) {
+  live width = 22.0 + 6.6 * F64(name.char_count())
 
-  <path class="halo" d={ribbon(from, to)}/>
-  <path class="ribbon" d={ribbon(from, to)}/>
-  <rect x={@middle.x - @width / 2.0} y={@middle.y - 13.0} width={@width} height="26" rx="13"/>
-  <text class="link-name" x={@middle.x} y={@middle.y + 5.0}>{name}</text>
+  <rect x={middle.x - @width / 2.0} y={middle.y - 13.0} width={@width} height="26" rx="13"/>
+  <text class="link-name" x={middle.x} y={middle.y + 5.0}>{name}</text>
 }
 
 view Bubble(word: Str, radius: F64) {

@@ -23,9 +23,9 @@ test "each ribbon runs from its word to the next, and the picture is redrawn for
   tab.resize(1280, 800)
   drift_to(tab, "cash case space comet")
   expect tab.attribute(css(".passage.rhyme .ribbon"), "d")
-    == "M 600 135 C 742.5 135 695 225 837.5 225"
+    == "M 600 112 C 742.5 112 695 237 837.5 237"
   expect tab.attribute(css(".dreamscape > g[transform]", text: "💼CASE"), "transform")
-    == "translate(600 135)"
+    == "translate(600 112)"
   tab.resize(390, 800)
   expect tab.attribute(css(".dreamscape"), "viewBox") == "0 0 420 890"
 }

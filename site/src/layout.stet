@@ -5,7 +5,7 @@ pub data Point { x: F64, y: F64 }
 pub data Layout { width: F64, height: F64, points: List<Point> }
 
 pub const word_radius = 58.0
-pub const dream_radius = 80.0
+pub const dream_radius = 74.0
 
 // The room that's left below the last word, for the landscape.
 const ground = 190.0
@@ -22,7 +22,7 @@ pub fn wide(count: Int) -> Layout {
     column = if row % 2 == 0 { i % columns } else { columns - 1 - i % columns }
     Point {
       x: 125.0 + 950.0 * F64(column) / F64(columns - 1),
-      y: 135.0 + 215.0 * F64(row) + (if column % 2 == 0 { 0.0 } else { 90.0 }),
+      y: 112.0 + 215.0 * F64(row) + (if column % 2 == 0 { 0.0 } else { 125.0 }),
     }
   })
 

@@ -68,7 +68,7 @@ view Clouds() {
 }
 
 view Sea() {
-  <circle cx="330" cy="-120" r="62" fill="#ffedb8"/>
+  <circle cx="600" cy="-120" r="62" fill="#ffedb8"/>
   <path class="far sway" d={swell(-125.0, 50.0, 12.0)}/>
   <path class="middle sway" d={swell(-85.0, 70.0, 20.0)}/>
   <path class="near" d={swell(-42.0, 100.0, 26.0)}/>
@@ -77,7 +77,7 @@ view Sea() {
 view Forest() {
   for i, foot in line_up(26, 50.0) key i { <Pine class="far" x={foot.x} y={foot.y - 95.0}/> }
   <path class="far" d={swell(-95.0, 300.0, 10.0)}/>
-  for i, foot in line_up(15, 35.0) key i { <Pine class="middle" x={foot.x} y={foot.y - 60.0}/> }
+  for i, foot in line_up(15, 20.0) key i { <Pine class="middle" x={foot.x} y={foot.y - 52.0}/> }
   <path class="middle" d={swell(-62.0, 260.0, 14.0)}/>
   <path class="near" d={swell(-38.0, 220.0, 20.0)}/>
   for i, fly in line_up(22, 130.0) key i {
@@ -111,7 +111,7 @@ view Snow() {
 }
 
 view Meadow() {
-  <circle cx="330" cy="-125" r="54" fill="#ffedb8"/>
+  <circle cx="600" cy="-125" r="54" fill="#ffedb8"/>
   <path class="far" d={swell(-120.0, 380.0, 70.0)}/>
   <path class="middle" d={swell(-82.0, 300.0, -46.0)}/>
   <path class="near" d={swell(-46.0, 420.0, 34.0)}/>
