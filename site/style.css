@@ -33,6 +33,10 @@ p { margin: 0 }
 button:not(.primary, .ghost, .link, .plain) { border-color: var(--line); background: #2c3072 }
 button:not(.primary, .ghost, .link, .plain):hover { background: #393d88 }
 
+dialog, .toast { border-color: var(--line); color: var(--ink); background: var(--panel) }
+dialog::backdrop { background: rgb(6 7 28 / 0.7) }
+dialog h2 { font: italic 500 1.7rem var(--font-heading); outline: none }
+
 .page {
   display: flex;
   flex-direction: column;
@@ -45,16 +49,11 @@ button:not(.primary, .ghost, .link, .plain):hover { background: #393d88 }
   background: none;
 }
 
-.masthead { display: flex; flex-wrap: wrap; align-items: baseline; gap: 0.25rem 1rem }
-.masthead h1 { font-size: 1.6rem; font-style: italic }
-.night-number { color: var(--faint) }
-
 .awake { display: grid; flex: 1; grid-template-columns: minmax(18rem, 25rem) 1fr; gap: 2rem }
 .bedside { display: flex; flex-direction: column; justify-content: space-between; gap: 1rem; align-self: start; min-height: min(44rem, 100dvh - 6.5rem) }
 
 @media (max-width: 56rem) {
   .page { gap: 0.5rem; padding: 0.75rem }
-  .masthead h1 { font-size: 1.3rem }
   .awake { grid-template: auto 1fr / minmax(0, 1fr); gap: 0.5rem }
   .bedside { display: grid; grid-template-columns: 1fr min(38vw, 14rem); align-items: center; gap: 0.25rem; min-height: 0 }
 }

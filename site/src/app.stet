@@ -1,5 +1,7 @@
+import widgets/dialog
 import widgets/toasts
 import ./bedroom { Bedroom }
+import ./masthead { Masthead }
 import ./morning { Asleep }
 import ./state
 import ./thinking { Thinking }
@@ -7,10 +9,7 @@ import ./worries { Worries }
 
 view Page() {
   <div class="page dark" id="top">
-    <header class="masthead">
-      <h1>"Drifting Off to Sleep"</h1>
-      <p class="night-number">"Night {state.played.number}"</p>
-    </header>
+    <Masthead/>
     if state.night.is_asleep() {
       <Asleep/>
     } else {
@@ -19,6 +18,7 @@ view Page() {
         <Thinking/>
       </main>
     }
+    <dialog.ConfirmDialog/>
     <toasts.ToastList/>
   </div>
 }

@@ -1,0 +1,45 @@
+// The title, and the buttons that are there all night.
+import icons { Icon }
+import widgets/dialog
+import ./help { Help }
+import ./state
+
+pub view Masthead() {
+  var shows_help = false
+
+  <header class="masthead">
+    <h1>"Drifting Off to Sleep"</h1>
+    <p class="night-number">"Night {state.played.number}"</p>
+    <nav aria-label="Game">
+      <button class="ghost" aria-label="How to play" on.click={@shows_help = true}>
+        <Icon name={icons.circle_question_mark}/><span class="wide-only">"How to play"</span>
+      </button>
+      <button
+        class="ghost"
+        aria-label="Skip this night"
+        on.click={if event.click_count < 2 { skip_night() }}
+      >
+        <Icon name={icons.skip_forward}/><span class="wide-only">"Skip this night"</span>
+      </button>
+    </nav>
+  </header>
+  if @shows_help { <Help on.close={@shows_help = false}/> }
+}
+
+action skip_night() {
+  skip if running
+
+  is_over = state.outlook is :asleep | :cut_off
+  if not is_over and not state.night.chain.is_empty() {
+    if not await dialog.confirm(
+      "Give up on tonight?",
+      detail: "Your chain will be forgotten.",
+      accept: "Give up",
+      decline: "Keep drifting",
+    ) {
+      return
+    }
+  }
+
+  state.begin_fresh_night()
+}

@@ -1,0 +1,30 @@
+import test_tabs { css, open_tab }
+import ./player { chain, drift_to }
+
+with test_tabs
+
+test "the help lists the categories, and its examples can be played" {
+  tab = open_tab("/")
+  tab.click("How to play")
+  expect tab.has_text(css(".kinds"), "REST → GUEST")
+    and tab.has_text(css(".kinds"), "GUEST → FRIEND")
+  tab.click("All 59 categories")
+  expect tab.texts(css(".help dt"))[0] == "money" and tab.count(css(".help dd")) == 59
+  tab.click("Back to bed")
+  expect tab.count(css(".help")) == 0
+  drift_to(tab, "rest guest friend")
+  expect tab.texts(css(".join:not(.ahead)")) == ["letter N → S", "rhyme", "people"]
+}
+
+test "skipping a night asks first, if there's a chain to lose" {
+  tab = open_tab("/")
+  drift_to(tab, "tent")
+  tab.click("Skip this night")
+  tab.click("Keep drifting")
+  expect chain(tab) == "RENT TENT"
+  tab.click("Skip this night")
+  tab.click("Give up")
+  expect tab.is_visible("Night 2") and chain(tab) == "LEAK"
+  tab.double_click("Skip this night")
+  expect tab.is_visible("Night 3") and chain(tab) == "BOSS"
+}
