@@ -2,10 +2,12 @@
 import icons { Icon }
 import widgets/dialog
 import ./help { Help }
+import ./journal { Journal }
 import ./state
 
 pub view Masthead() {
   var shows_help = false
+  var shows_journal = false
 
   <header class="masthead">
     <h1>"Drifting Off to Sleep"</h1>
@@ -13,6 +15,9 @@ pub view Masthead() {
     <nav aria-label="Game">
       <button class="ghost" aria-label="How to play" on.click={@shows_help = true}>
         <Icon name={icons.circle_question_mark}/><span class="wide-only">"How to play"</span>
+      </button>
+      <button class="ghost" aria-label="Dream journal" on.click={@shows_journal = true}>
+        <Icon name={icons.book_open}/><span class="wide-only">"Dream journal"</span>
       </button>
       <button
         class="ghost"
@@ -24,6 +29,7 @@ pub view Masthead() {
     </nav>
   </header>
   if @shows_help { <Help on.close={@shows_help = false}/> }
+  if @shows_journal { <Journal on.close={@shows_journal = false}/> }
 }
 
 action skip_night() {

@@ -2,11 +2,12 @@
 import json { Json }
 import storage
 import ./dealing { best_route, deal, first_plan }
-import ./game { Move, Record, replay }
+import ./game { Game, Move, Record, replay }
 import ./lexicon { Link, english }
 import ./night { Night }
 
-data Diary is Json { tonight: Record }
+// `dreamed` has the earlier nights that were won, oldest first.
+data Diary is Json { tonight: Record, dreamed: List<Record> = [] }
 
 pub live words = Frozen.of(english())
 live diary = storage.slot("diary", Diary { tonight: Record { number: 1, plan: first_plan } })
@@ -29,6 +30,11 @@ pub fn best_at_bedtime() -> List<Link> {
     else panic("a night that was won has a route")
 }
 
+pub fn dreams() -> List<Game> {
+  records = @diary.value.dreamed + [@diary.value.tonight]
+  records.map(record => replay(@words, record)).filter(game => game.night.is_asleep())
+}
+
 pub fn play(move: Move) { @diary.change(it => it.tonight.moves.push(move)) }
 
 pub fn begin_fresh_night() {
@@ -39,4 +45,10 @@ pub fn begin_fresh_night() {
 
 pub fn begin_same_night() { begin(Record { ..@diary.value.tonight, moves: [] }) }
 
-fn begin(record: Record) { @diary.change(it => it.tonight = record) }
+fn begin(record: Record) {
+  lexicon = copy @words
+  @diary.change(it => {
+    if replay(lexicon, it.tonight).night.is_asleep() { it.dreamed.push(it.tonight) }
+    it.tonight = record
+  })
+}

@@ -1,0 +1,41 @@
+// The dreams that the sleeper has had, newest first.
+import widgets/dialog
+import ./dreamscape { Dreamscape }
+import ./game { Game }
+import ./pictures { picture_of }
+import ./state
+import ./telling { tell }
+import ./wording { loud }
+
+pub view Journal(on.close) {
+  live dreams = state.dreams()
+
+  <dialog.Dialog class="journal" aria-labelledby="journal-title" on.close={on.close()}>
+    <h2 id="journal-title" tabindex="-1" autofocus>"Dream journal"</h2>
+    if @dreams.is_empty() {
+      <p class="blank">"No dreams yet. Reach a night’s dream word, and it will be kept here."</p>
+    }
+    for i, game in reverse @dreams key i { <Entry game={game}/> }
+    <footer><button class="primary" on.click={on.close()}>"Back to bed"</button></footer>
+  </dialog.Dialog>
+}
+
+view Entry(game: Game) {
+  var is_open = false
+
+  <section>
+    <button class="plain entry" aria-expanded={@is_open} on.click={@is_open = not @is_open}>
+      <span class="picture" aria-hidden="true">
+        {picture_of(state.words, game.night.dream) else "💤"}
+      </span>
+      <span>
+        <strong>{loud(game.night.words().join(" → "))}</strong>
+        <small>"Night {game.number}, asleep at {game.clock()}"</small>
+      </span>
+    </button>
+    if @is_open {
+      <Dreamscape game={game}/>
+      <p class="story">{tell(game.night)}</p>
+    }
+  </section>
+}
