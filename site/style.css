@@ -33,6 +33,8 @@ p { margin: 0 }
 button:not(.primary, .ghost, .link, .plain) { border-color: var(--line); background: #2c3072 }
 button:not(.primary, .ghost, .link, .plain):hover { background: #393d88 }
 
+button.ghost:hover { background: rgb(255 255 255 / 0.07) }
+
 dialog, .toast { border-color: var(--line); color: var(--ink); background: var(--panel) }
 dialog::backdrop { background: rgb(6 7 28 / 0.7) }
 dialog h2 { font: italic 500 1.7rem var(--font-heading); outline: none }

@@ -7,15 +7,21 @@ import ./wording { complaint, loud }
 pub view WordField() {
   var typed = ""
   var refusal = ""
+
+  // On a touch screen, the focus would bring up a keyboard over the words to pick from.
+  var has_mouse = Window.matches_media("(pointer: fine)")
   live here = state.night.place().word
-  live links = links_to(state.night, tidy(@typed))
+
+  // Enter takes the first link, so the one that a sheep has suggested goes first.
+  live links = links_to(state.night, tidy(@typed)).sorted_by(link => state.hint != link)
 
   fn submit() {
-    if @links.first() is some(link) { return drift(link) }
+    if @links.first() is some(link) { return state.play(:step(link)) }
     word = tidy(@typed)
     @refusal = complaint(problem_with(state.night, word), @here, word)
   }
 
+  // The button that calls this is about to go, so the focus goes back to the field.
   fn drift(link: Link) {
     Window.focus("next-word")
     state.play(:step(link))
@@ -34,6 +40,7 @@ pub view WordField() {
       aria-label="Next word"
       aria-describedby="refusal"
       placeholder="Where does {loud(@here)} lead?"
+      autofocus={@has_mouse}
       maxlength="24"
       autocomplete="off"
       autocapitalize="none"

@@ -2,7 +2,7 @@
 import icons { Drawing, Icon }
 import ./lexicon { Kind, Link }
 import ./state
-import ./thoughts { all_thoughts, handful, some_thoughts }
+import ./thoughts { all_thoughts, handful, some_thoughts, wanted_among }
 import ./wording { instruction, loud }
 
 pub table icon_of(kind: Kind) -> Drawing {
@@ -12,7 +12,7 @@ pub table icon_of(kind: Kind) -> Drawing {
 }
 
 pub view Lanes() {
-  <div class="lanes" id="lanes" tabindex="-1">
+  <div class="lanes" tabindex="-1">
     for kind in Kind.all { <Lane kind={kind} key={state.night.place()}/> }
   </div>
 }
@@ -21,7 +21,7 @@ view Lane(kind: Kind) {
   var shows_all = false
   live is_resting = state.night.place().arrived_by == kind
   live words = all_thoughts(state.night, kind)
-  live wanted: List<Text> = [state.night.dream, state.hint?.to else state.night.dream]
+  live wanted = wanted_among(@words, state.night, state.hint)
   live shown = if @shows_all {
     @words.sorted()
   } else {
@@ -56,10 +56,18 @@ view Thought(link: Link) {
     class.hinted={state.hint == link}
     aria-label="{link.to} by {link.kind.name}"
     aria-description={@categories}
-    // The second half of a double click would land on whichever word had taken this one's place.
-    on.click={if event.click_count < 2 { state.play(:step(link)) }}
+    on.click={pick(event, link)}
   >
     <span>{loud(link.to)}</span>
     <small>{@categories}</small>
   </button>
+}
+
+fn pick(event: PointerEvent, link: Link) {
+  // The second half of a double click lands on whichever word has taken the first one's place.
+  if event.click_count > 1 { return }
+
+  // On a phone, the lanes reach far below the current word.
+  Window.scroll_into_view("focus")
+  state.play(:step(link))
 }

@@ -59,3 +59,27 @@ test "the ways into the dream are listed" {
   expect tab.texts(css(".ways-in dd"))
     == ["dark, dusk, earth, galaxy, moon, night, orbit, planet, rocket, sky, space, star, twinkle"]
 }
+
+test "a double click takes just one step" {
+  tab = open_tab("/")
+  tab.resize(1280, 800)
+  tab.double_click("cost by category")
+  expect chain(tab) == "RENT COST"
+}
+
+test "typing a sheep's word takes the link that the sheep meant" {
+  tab = open_tab("/")
+  drift_to(tab, "bank bark")
+  tab.click("Count a sheep")
+  expect tab.has_text(css(".note"), "Try DARK, by rhyme.")
+  drift_to(tab, "dark")
+  expect tab.texts(css(".join:not(.ahead)")) == ["money", "letter N → R", "rhyme"]
+}
+
+test "a long lane always shows a word that would jolt, if it has one" {
+  tab = open_tab("/")
+  drift_to(tab, "tent camp lamp light")
+
+  // Of the words that rhyme with LIGHT, only FIGHT is near a worry.
+  expect tab.count(css(".lane.rhyme .thought")) == 6 and tab.is_visible("fight by rhyme")
+}

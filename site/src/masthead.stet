@@ -21,10 +21,10 @@ pub view Masthead() {
       </button>
       <button
         class="ghost"
-        aria-label="Skip this night"
-        on.click={if event.click_count < 2 { skip_night() }}
+        aria-label="Fresh night"
+        on.click={if event.click_count < 2 { ask_for_fresh_night() }}
       >
-        <Icon name={icons.skip_forward}/><span class="wide-only">"Skip this night"</span>
+        <Icon name={icons.skip_forward}/><span class="wide-only">"Fresh night"</span>
       </button>
     </nav>
   </header>
@@ -32,7 +32,7 @@ pub view Masthead() {
   if @shows_journal { <Journal on.close={@shows_journal = false}/> }
 }
 
-action skip_night() {
+action ask_for_fresh_night() {
   skip if running
 
   is_over = state.outlook is :asleep | :cut_off

@@ -16,15 +16,15 @@ test "the help lists the categories, and its examples can be played" {
   expect tab.texts(css(".join:not(.ahead)")) == ["letter N → S", "rhyme", "people"]
 }
 
-test "skipping a night asks first, if there's a chain to lose" {
+test "a fresh night asks first, if there's a chain to lose" {
   tab = open_tab("/")
   drift_to(tab, "tent")
-  tab.click("Skip this night")
+  tab.click("Fresh night")
   tab.click("Keep drifting")
   expect chain(tab) == "RENT TENT"
-  tab.click("Skip this night")
+  tab.click("Fresh night")
   tab.click("Give up")
   expect tab.is_visible("Night 2") and chain(tab) == "LEAK"
-  tab.double_click("Skip this night")
+  tab.double_click("Fresh night")
   expect tab.is_visible("Night 3") and chain(tab) == "BOSS"
 }

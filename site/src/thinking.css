@@ -10,6 +10,7 @@
 
 .focus { display: grid; grid-template-columns: 1fr auto 1fr; align-items: center; gap: 0.5rem; margin-top: auto }
 .focus button { justify-self: start; color: var(--faint) }
+.focus .urged { color: var(--gold); box-shadow: 0 0 0 1px var(--gold), 0 0 1rem rgb(255 223 142 / 0.3) }
 .focus button:last-child { justify-self: end }
 
 .current { font-size: 4rem; line-height: 1; letter-spacing: 0.12em; text-align: center; text-shadow: 0 0 2rem #8f8cf5 }

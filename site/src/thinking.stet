@@ -22,9 +22,10 @@ pub view Thinking() {
       if state.played.latest is :began {
         <p class="premise">"It’s late, and the sleeper can’t stop thinking about"</p>
       }
-      <div class="focus">
+      <div class="focus" id="focus">
         <button
           class="ghost small"
+          class.urged={state.outlook is :dead_end}
           disabled={state.night.chain.is_empty()}
           on.click={state.play(:back)}
         >

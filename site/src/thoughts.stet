@@ -14,6 +14,13 @@ pub fn all_thoughts(night: Night, kind: Kind) -> List<Text> {
   links.filter(link => link.kind == kind and night.mind.allows(here, link)).map(link => link.to)
 }
 
+// The words that a handful mustn't leave out: the dream, a sheep's suggestion, and a trap if there
+// is one. Without that, few handfuls would give the player any reason to watch the worries.
+pub fn wanted_among(words: [Text], night: Night, hint: Link?) -> List<Text> {
+  trap = words.first_where(word => night.mind.is_jolting(night.place().word, word))
+  words.filter(word => word == night.dream or word == hint?.to or word == trap)
+}
+
 // A handful of the words, always with the `wanted` ones that are among them. They're in
 // alphabetical order, so that a word's place gives nothing away.
 pub fn some_thoughts(words: [Text], wanted: [Text], seed: Int) -> List<Text> {

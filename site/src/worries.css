@@ -62,10 +62,10 @@ li:nth-child(even) .scribble { animation-duration: 3.7s; animation-direction: al
 @keyframes shudder { 15%, 55% { translate: -8px } 35%, 75% { translate: 7px } }
 
 @media (max-width: 56rem) {
-  ul { grid-template-columns: repeat(auto-fill, minmax(6.6rem, 1fr)); gap: 0.1rem }
-  li { gap: 0.3rem; padding: 0.2rem }
+  ul { grid-template-columns: repeat(auto-fill, minmax(5.8rem, 1fr)); gap: 0.1rem }
+  li { gap: 0.25rem; padding: 0.2rem 0 }
   li strong, .connection strong { font-size: 1rem }
-  .scribble { width: 1.8rem }
+  .scribble { width: 1.5rem }
   .jolt { padding-inline: 0.6rem }
   .wire { padding-inline: 0.2rem }
 }

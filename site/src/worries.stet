@@ -7,7 +7,7 @@ import ./wording { listed, loud, relation }
 
 pub view Worries() {
   <section class="worries" aria-labelledby="worries-title">
-    <h2 id="worries-title">"Keep more than one link from"</h2>
+    <h2 id="worries-title">"Worries · stay over one link away"</h2>
     <ul>
       for i, worry in state.night.mind.worries key i {
         <li class.stirred={is_stirred(worry)}>
@@ -54,7 +54,7 @@ pub view JoltCard(jolt: Jolt) {
 
   <div class="jolt" id="jolt" role="alert">
     <h2>"Jolted awake!"</h2>
-    for cause in jolt.causes key cause.worry { <Connection word={jolt.word} cause={cause}/> }
+    for i, cause in jolt.causes key i { <Connection word={jolt.word} cause={cause}/> }
     <p class="aftermath">{aftermath(jolt)}</p>
   </div>
 }
