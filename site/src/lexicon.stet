@@ -72,8 +72,6 @@ fn link_groups(edit links: Map<Text, List<Link>>, groups: [List<Text>], kind: Ki
   }
 }
 
-pub fn Lexicon.size(self) -> Int { @links.size }
-
 pub fn Lexicon.knows(self, word: Str) -> Bool { @links.has(word) }
 
 pub fn Lexicon.links_from(self, word: Str) -> [Link] {
