@@ -15,6 +15,7 @@ test "each step names the link that allowed it" {
   tab = open_tab("/")
   drift_to(tab, "rest")
   expect tab.texts(css(".note")) == ["REST is one letter from RENT."]
+  expect tab.texts(css(".current .letter")) == ["S"]
   drift_to(tab, "dream")
   expect tab.texts(css(".note")) == ["DREAM shares the category “bedtime” with REST."]
   drift_to(tab, "seem")

@@ -29,3 +29,13 @@ test "each ribbon runs from its word to the next, and the picture is redrawn for
   tab.resize(390, 800)
   expect tab.attribute(css(".dreamscape"), "viewBox") == "0 0 420 890"
 }
+
+test "a link's name is halfway along its ribbon, over the night's own landscape" {
+  tab = open_tab("/")
+  tab.resize(1280, 800)
+  tab.click("Fresh night")
+  drift_to(tab, "lead said sand ocean")
+  name = css(".link-name", text: "rhyme")
+  expect tab.attribute(name, "x") == "481.25" and tab.attribute(name, "y") == "179.5"
+  expect tab.count(css(".dreamscape .sea")) == 1 and tab.count(css(".constellation")) == 1
+}

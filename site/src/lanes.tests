@@ -58,6 +58,10 @@ test "the ways into the dream are listed" {
   expect tab.texts(css(".ways-in dt")) == ["COMET is in “the night sky” with"]
   expect tab.texts(css(".ways-in dd"))
     == ["dark, dusk, earth, galaxy, moon, night, orbit, planet, rocket, sky, space, star, twinkle"]
+
+  tab.click("Fresh night")
+  expect tab.texts(css(".ways-in dt")) == ["OCEAN rhymes with", "OCEAN is in “the seaside” with"]
+  expect tab.texts(css(".ways-in .rhyme dd")) == ["lotion, motion, notion, potion"]
 }
 
 test "a double click takes just one step" {

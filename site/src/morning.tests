@@ -44,3 +44,13 @@ test "a dream lasts through a reload, and then gives way to the next night" {
   tab.click("Start a fresh night")
   expect tab.is_visible("Night 2") and chain(tab) == "LEAK" and tab.count(css(".dreamscape")) == 0
 }
+
+test "the shorter way is the one that there was at bedtime, even if a jolt has blocked it since" {
+  tab = open_tab("/")
+
+  // CENT becomes a worry, and it's in the same category as BANK.
+  drift_to(tab, "tent cent")
+  drift_to(tab, "rest dream beam spark dark comet")
+  expect tab.texts(css(".verdict"))
+    == ["It could be done in 4 links: RENT → BANK → BARK → DARK → COMET."]
+}
