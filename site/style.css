@@ -51,7 +51,7 @@ dialog h2 { font: italic 500 1.7rem var(--font-heading); outline: none }
   background: none;
 }
 
-.awake { display: grid; flex: 1; grid-template-columns: minmax(18rem, 25rem) 1fr; gap: 2rem }
+.awake { display: grid; flex: 1; grid-template-columns: min(30%, 25rem) minmax(0, 1fr); gap: min(2.5vw, 2rem) }
 .bedside { display: flex; flex-direction: column; justify-content: space-between; gap: 1rem; align-self: start; min-height: min(44rem, 100dvh - 6.5rem) }
 
 @media (max-width: 56rem) {

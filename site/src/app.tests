@@ -39,7 +39,7 @@ test "a word that can't be used is explained, costs nothing, and stays to be cor
   for (typed, reason) in [
     ("", "Type a word that’s linked to REST, or pick one below."),
     ("rest", "You’re already thinking of REST."),
-    ("zzz", "The sleeper is too tired to think of “zzz”. Try a plainer word."),
+    ("zzz", "The sleeper doesn’t know “zzz”. Short, everyday words work best."),
     ("comet", "No letter, rhyme or category links REST to COMET."),
     ("rust", "RUST would be two letter links running. Use another kind first."),
   ] {

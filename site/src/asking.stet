@@ -39,7 +39,7 @@ pub view WordField() {
       id="next-word"
       aria-label="Next word"
       aria-describedby="refusal"
-      placeholder="Where does {loud(@here)} lead?"
+      placeholder="Type the next word"
       autofocus={@has_mouse}
       maxlength="24"
       autocomplete="off"

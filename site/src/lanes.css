@@ -4,7 +4,7 @@
   display: flex;
   flex-direction: column;
   gap: 0.6rem;
-  padding: 0.75rem;
+  padding: 0.75rem min(0.7vw, 0.75rem);
   border-top: 2px var(--stroke) var(--tone);
   background: linear-gradient(color-mix(in srgb, var(--tone) 9%, transparent), transparent);
 }
@@ -23,7 +23,7 @@ h3 {
 h3 :global(svg) { width: 1.1rem; height: 1.1rem }
 p { margin-top: 2rem; color: var(--faint); font-size: 0.9rem; font-style: italic; text-align: center }
 .more { align-self: center; color: var(--faint); font-size: 0.85rem }
-.thoughts { display: grid; grid-template-columns: repeat(auto-fill, minmax(6rem, 1fr)); gap: 0.5rem }
+.thoughts { display: grid; grid-template-columns: repeat(2, minmax(0, 1fr)); gap: 0.5rem }
 
 .thought {
   display: flex;
@@ -44,7 +44,7 @@ p { margin-top: 2rem; color: var(--faint); font-size: 0.9rem; font-style: italic
 .thought:nth-child(3n + 2) { animation-delay: 0.12s }
 .thought:nth-child(3n) { animation-delay: 0.24s }
 .thought:hover { border-color: var(--tone); background: color-mix(in srgb, var(--tone) 22%, var(--panel)) }
-.thought span { font: 500 1.05rem/1.3 var(--font-heading); letter-spacing: 0.06em }
+.thought span { font: 500 clamp(0.85rem, 1.35vw, 1.05rem)/1.3 var(--font-heading); letter-spacing: 0.06em; white-space: nowrap }
 .thought small { color: var(--faint); font-size: 0.7rem; line-height: 1.15 }
 .hinted { border-color: white; box-shadow: 0 0 1rem rgb(255 255 255 / 0.4) }
 .dream { border-color: var(--gold); color: var(--gold); box-shadow: 0 0 1.4rem rgb(255 223 142 / 0.45) }
@@ -54,6 +54,7 @@ p { margin-top: 2rem; color: var(--faint); font-size: 0.9rem; font-style: italic
 @media (max-width: 40rem) {
   .lanes { min-height: 0; grid-template-columns: 1fr; align-content: start; gap: 0.25rem }
   .lane { padding-inline: 0.25rem }
+  .thought span { font-size: 1rem }
   .thoughts { grid-template-columns: repeat(3, minmax(0, 1fr)) }
   p { margin: 0 }
 }

@@ -13,7 +13,7 @@
 .focus .urged { color: var(--gold); box-shadow: 0 0 0 1px var(--gold), 0 0 1rem rgb(255 223 142 / 0.3) }
 .focus button:last-child { justify-self: end }
 
-.current { font-size: 4rem; line-height: 1; letter-spacing: 0.12em; text-align: center; text-shadow: 0 0 2rem #8f8cf5 }
+.current { font-size: clamp(2.4rem, 4.6vw, 4rem); white-space: nowrap; line-height: 1; letter-spacing: 0.12em; text-align: center; text-shadow: 0 0 2rem #8f8cf5 }
 .current.nag { color: var(--worry); text-shadow: none }
 .current span { display: inline-block; animation: surface 0.6s backwards }
 .current .letter { color: var(--tone) }
@@ -21,7 +21,7 @@
 
 .premise { max-width: 38rem; margin: auto auto 0; font: italic 1.25rem/1.4 var(--font-heading); text-align: center }
 .premise + .focus { margin-top: 0 }
-.aim { display: block; margin-top: 0.5rem; font-size: 0.9rem }
+.aim { display: block; max-width: 40rem; margin: 0.5rem auto 0; font-size: 0.9rem }
 
 @keyframes surface { from { opacity: 0; translate: 0 0.2em; filter: blur(6px) } }
 

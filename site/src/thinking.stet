@@ -46,7 +46,7 @@ pub view Thinking() {
         {note()}
         if state.played.latest is :began {
           <span class="aim">
-            " Drift from word to word until you reach {loud(state.night.dream)}, never by the same kind of link twice running."
+            " Drift from word to word until you reach {loud(state.night.dream)}, never by the same kind of link twice running. A word within one link of a worry will jolt you awake."
           </span>
         }
       </p>

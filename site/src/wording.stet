@@ -52,7 +52,7 @@ pub fn relation(lexicon: Lexicon, word: Str, other: Str, kind: Kind) -> Text {
 pub fn complaint(problem: Problem, here: Str, word: Str) -> Text {
   match problem {
     :blank => "Type a word that’s linked to {loud(here)}, or pick one below."
-    :unknown => "The sleeper is too tired to think of “{word}”. Try a plainer word."
+    :unknown => "The sleeper doesn’t know “{word}”. Short, everyday words work best."
     :same_word => "You’re already thinking of {loud(here)}."
     :unlinked => "No letter, rhyme or category links {loud(here)} to {loud(word)}."
     :just_used(kind) =>

@@ -8,7 +8,7 @@
 
 ul {
   display: grid;
-  grid-template-columns: repeat(auto-fill, minmax(9.5rem, 1fr));
+  grid-template-columns: repeat(auto-fill, minmax(min(9.5rem, 48%), 1fr));
   gap: 0.4rem;
   margin: 0;
   padding: 0;
@@ -17,11 +17,11 @@ ul {
 
 li { display: flex; align-items: center; gap: 0.5rem; margin: 0; padding: 0.3rem; border-radius: 1rem }
 li.stirred { background: rgb(255 148 136 / 0.14) }
-strong { font: 500 1.25rem/1.2 var(--font-heading); letter-spacing: 0.08em }
-li strong { display: block; color: var(--worry) }
+strong { font: 500 clamp(1rem, 1.6vw, 1.25rem)/1.2 var(--font-heading); letter-spacing: 0.08em }
+li strong { display: block; white-space: nowrap; color: var(--worry) }
 small { display: block; color: var(--faint); font-size: 0.78rem; line-height: 1.2 }
 
-.scribble { flex: none; width: 3rem; overflow: visible; animation: fret 5s ease-in-out infinite alternate }
+.scribble { flex: none; width: clamp(2rem, 3.6vw, 3rem); overflow: visible; animation: fret 5s ease-in-out infinite alternate }
 li:nth-child(even) .scribble { animation-duration: 3.7s; animation-direction: alternate-reverse }
 .stirred .scribble { animation-duration: 0.5s }
 
@@ -42,6 +42,7 @@ li:nth-child(even) .scribble { animation-duration: 3.7s; animation-direction: al
   background: #3a1d47;
   text-align: center;
   animation: shudder 0.5s;
+  scroll-margin: 0.75rem;
 }
 
 .jolt h2 { color: var(--worry); font-size: 1.4rem; font-style: italic }
@@ -62,9 +63,9 @@ li:nth-child(even) .scribble { animation-duration: 3.7s; animation-direction: al
 @keyframes shudder { 15%, 55% { translate: -8px } 35%, 75% { translate: 7px } }
 
 @media (max-width: 56rem) {
-  ul { grid-template-columns: repeat(auto-fill, minmax(5.8rem, 1fr)); gap: 0.1rem }
+  ul { grid-template-columns: repeat(auto-fill, minmax(min(5.8rem, 48%), 1fr)); gap: 0.1rem }
   li { gap: 0.25rem; padding: 0.2rem 0 }
-  li strong, .connection strong { font-size: 1rem }
+  li strong { font-size: 0.9rem; letter-spacing: 0.04em }
   .scribble { width: 1.5rem }
   .jolt { padding-inline: 0.6rem }
   .wire { padding-inline: 0.2rem }

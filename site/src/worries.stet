@@ -7,7 +7,7 @@ import ./wording { listed, loud, relation }
 
 pub view Worries() {
   <section class="worries" aria-labelledby="worries-title">
-    <h2 id="worries-title">"Worries · stay over one link away"</h2>
+    <h2 id="worries-title">"Worries to steer clear of"</h2>
     <ul>
       for i, worry in state.night.mind.worries key i {
         <li class.stirred={is_stirred(worry)}>
