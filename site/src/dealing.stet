@@ -25,8 +25,9 @@ pub fn best_route(night: Night) -> List<Link>? {
   shortest_route(night.mind, night.start, night.dream)
 }
 
-// Each earlier worry is put where it spoils the best route so far, if one can be.
-pub fn deal(lexicon: Frozen<Lexicon>, number: NightNumber) -> Plan {
+// Each earlier worry is put where it spoils the best route so far, if one can be. Nothing but
+// the words and the number can go into a night, since this may use no clock, chance or storage.
+pub fn deal(lexicon: Frozen<Lexicon>, number: NightNumber) -> Plan uses nothing {
   claim can_be_won(Night(lexicon, result))
 
   story = stories[(number - 1) % stories.size]
