@@ -1,0 +1,194 @@
+// A slow, plain night, written from README.md, that says what the page ought to show. It shares
+// nothing with the game but the table of links, which lexicon.tests checks pair by pair.
+import ./lexicon { Kind, Lexicon, Link }
+
+// What the page says about the night. The chain and its links are in the dream once it's won.
+pub data Screen {
+  words: List<Text>,
+  link_names: List<Text>,
+  links_to_go: List<Text> = [],
+  worries: List<Text> = [],
+  connections: List<Text> = [],
+  aftermath: List<Text> = [],
+  note: List<Text> = [],
+  is_lost: Bool = false,
+  figures: List<Text> = [],
+  clock: Text,
+}
+
+pub data Model {
+  lexicon: Frozen<Lexicon>,
+  nag: Text,
+  dream: Text,
+  worries: List<Text>,
+  note: Text,
+  chain: List<Link> = [],
+  connections: List<Text> = [],
+  aftermath: List<Text> = [],
+  steps: Int = 0,
+  jolts: Int = 0,
+  sheep: Int = 0,
+}
+
+fn Model.words(self) -> List<Text> { [@nag] + @chain.map(link => link.to) }
+
+pub fn Model.here(self) -> Text { @chain.last()?.to else @nag }
+
+pub fn Model.is_won(self) -> Bool { @here() == @dream }
+
+fn Model.kinds_linking(self, word: Str, other: Str) -> List<Kind> {
+  Kind.all.filter(kind => @lexicon.links_from(word).has(Link { to: other, kind }))
+}
+
+pub fn Model.are_near(self, word: Str, other: Str) -> Bool {
+  word == other or not @kinds_linking(word, other).is_empty()
+}
+
+// The links that can be tried from here, whether or not they jolt.
+pub fn Model.choices(self) -> List<Link> {
+  @lexicon.links_from(@here()).filter(link => link.kind != @chain.last()?.kind)
+}
+
+pub fn Model.causes(self, word: Str) -> List<Text> {
+  @worries.filter(worry => @are_near(word, worry) and not (@chain.is_empty() and worry == @nag))
+}
+
+// How few links lead on from this chain to the dream, with no jolts.
+pub fn Model.links_left(self) -> Int? {
+  if @is_won() { return 0 }
+  var used_up = Set<Link>()
+  for worry in @worries {
+    for to in [worry] + @lexicon.links_from(worry).map(link => link.to) {
+      for kind in Kind.all { used_up.add(Link { to, kind }) }
+    }
+  }
+
+  var ring = @choices().filter(link => @causes(link.to).is_empty()), count = 1
+  while not ring.is_empty() {
+    if ring.any(link => link.to == @dream) { return count }
+    var next = List<Link>()
+    for last in ring {
+      for link in @lexicon.links_from(last.to) {
+        if link.kind != last.kind and used_up.add(link) { next.push(link) }
+      }
+    }
+
+    ring = next
+    count += 1
+  }
+
+  none
+}
+
+pub fn Model.step(edit self, link: Link) {
+  word = loud(link.to)
+  causes = @causes(link.to)
+  if causes.is_empty() {
+    @say("{word} {@relation(link.to, @here(), link.kind)} {loud(@here())}.")
+    @chain.push(link)
+    @steps += 1
+    return
+  }
+
+  @jolts += 1
+  var aftermath = "{word} is still a worry."
+  if not @worries.has(link.to) {
+    @worries.push(link.to)
+    kept = @chain.find_where(earlier => @are_near(earlier.to, link.to)) else @chain.size
+    lost = in_a_list(@chain[kept..].map(earlier => loud(earlier.to)))
+    @chain.truncate(kept)
+    shaken = if lost.is_empty() { "" } else { ", and it shook {lost} off the chain" }
+    aftermath = "Now {word} is a worry too{shaken}."
+  }
+
+  @say("You lie back down, thinking of {loud(@here())}.")
+  @connections = causes.map(worry => "{word} {@connection(link.to, worry)} {loud(worry)}")
+  @aftermath = [aftermath]
+}
+
+pub fn Model.step_back(edit self) {
+  @say("You let go of {loud(@here())}.")
+  _ = @chain.pop()
+}
+
+// Several words may be as good as each other, so the page says which one it chose.
+pub fn Model.count_sheep(edit self, hint: Link) {
+  @say("A sheep hops the fence and murmurs, “Try {loud(hint.to)}, by {hint.kind.name}.”")
+  @sheep += 1
+}
+
+// Each move puts away the last one's jolt.
+fn Model.say(edit self, note: Str) {
+  @note = note
+  @connections = []
+  @aftermath = []
+}
+
+pub fn Model.screen(self) -> Screen {
+  words = @words()
+  minutes = 11 * 60 + 3 * @steps + 10 * @sheep + 25 * @jolts
+  var screen = Screen {
+    words: words.map(word => loud(word)),
+    link_names: List.filled_by(@chain.size, i => @link_name(words[i], @chain[i])),
+    clock: "{(minutes / 60 - 1) % 12 + 1}:{(minutes % 60).zero_pad(2)}",
+  }
+
+  if @is_won() { return Screen { ..screen, figures: ["{@chain.size}", "{@jolts}", "{@sheep}"] } }
+
+  screen.worries = @worries.map(worry => loud(worry))
+  screen.connections = @connections
+  screen.aftermath = @aftermath
+  screen.links_to_go = ["no way on"]
+  if @links_left() is some(count) {
+    screen.links_to_go = [if count == 1 { "1 link away" } else { "{count} links away" }]
+    screen.note = [@note]
+  } else if (Model { ..self, chain: [] }).links_left() is some(_) {
+    screen.note = ["{@note} There’s no calm way on from here, so step back."]
+  } else {
+    screen.is_lost = true
+    screen.clock = "6:00"
+  }
+
+  screen
+}
+
+fn Model.link_name(self, from: Str, link: Link) -> Text {
+  if link.kind == :rhyme { return "rhyme" }
+  if link.kind == :category { return @category(from, link.to) }
+  var name = "letter"
+  for at, letter in loud(from).bytes {
+    changed = loud(link.to)[at]
+    if letter != changed { name.add(" {Char(letter)} → {Char(changed)}") }
+  }
+
+  name
+}
+
+fn Model.connection(self, word: Str, worry: Str) -> Text {
+  if word == worry { return "is the very worry" }
+  in_a_list(@kinds_linking(word, worry).map(kind => @relation(word, worry, kind)))
+}
+
+fn Model.relation(self, word: Str, other: Str, kind: Kind) -> Text {
+  match kind {
+    :letter => "is one letter from"
+    :rhyme => "rhymes with"
+    :category => "shares the category “{@category(word, other)}” with"
+  }
+}
+
+fn Model.category(self, word: Str, other: Str) -> Text {
+  @lexicon.categories.filter(it => it.words.has(word) and it.words.has(other))[0].name
+}
+
+fn loud(word: Str) -> Text { word.upper_ascii() }
+
+fn in_a_list(items: [Text]) -> Text {
+  var text = ""
+  for i, item in items {
+    if i > 0 { text.add(if i == items.size - 1 { " and " } else { ", " }) }
+    text.add(item)
+  }
+
+  text
+}

@@ -1,0 +1,141 @@
+// Plays at random, and after every move compares all that the page says with the plain model.
+import random
+import test_tabs { BrowserTab, css, open_tab }
+import ./lexicon { Kind, Lexicon, Link, english }
+import ./model { Model, Screen }
+import ./player { drift_to }
+
+with test_tabs
+
+// Random play has to come upon each of these, or it would pass without having checked them.
+type Sight =
+  | several_causes
+  | several_connections
+  | the_very_worry
+  | several_words_lost
+  | jolt_in_mid_chain
+  | dead_end
+  | lost_night
+  | won_night
+
+fn read_screen(tab: BrowserTab) -> Screen {
+  Screen {
+    words: tab.texts(css(".trail .word:not(.goal), .vision .name")),
+    link_names: tab.texts(css(".join:not(.ahead), .link-name")),
+    links_to_go: tab.texts(css(".ahead")),
+    worries: tab.texts(css(".worries strong")),
+    connections: tab.texts(css(".connection")),
+    aftermath: tab.texts(css(".aftermath")),
+    note: tab.texts(css(".note")),
+    is_lost: tab.is_visible("No sleep tonight"),
+    figures: tab.texts(css(".asleep dd")),
+    clock: tab.texts(css(".clock")).join(""),
+  }
+}
+
+// How a night begins is pinned in nights.tests, so here it's taken from the page.
+fn model_at_bedtime(tab: BrowserTab, lexicon: Frozen<Lexicon>) -> Model {
+  [nag, dream] = tab.texts(css(".trail .word")).map(word => word.lower_ascii()) else {
+    panic("a night begins with no chain")
+  }
+
+  worries = tab.texts(css(".worries strong")).map(word => word.lower_ascii())
+  Model { lexicon, nag, dream, worries, note: tab.texts(css(".note")).join("") }
+}
+
+fn type_one_of(links: [Link], tab: BrowserTab, edit model: Model, edit rng: random.Rng) {
+  link = rng.choice(links) else return
+  tab.type("Next word", link.to)
+  first = "Drift by {link.kind.name}"
+  tab.click(if tab.is_visible(first) { first } else { "or by {link.kind.name}" })
+  model.step(link)
+}
+
+fn pick_a_word(tab: BrowserTab, edit model: Model, edit rng: random.Rng) {
+  kind = Kind.all[rng.below(3)]
+  shown = tab.texts(css(".lane.{kind.name} .thought span")).map(word => word.lower_ascii())
+  possible = model.choices().filter(link => link.kind == kind).map(link => link.to)
+  expect shown.size == min(possible.size, 6) and shown.all(word => possible.has(word))
+  to = rng.choice(shown) else return
+  tab.click("{to} by {kind.name}")
+  model.step(Link { to, kind })
+}
+
+fn type_a_refused_word(tab: BrowserTab, model: Model, edit rng: random.Rng) {
+  words = model.lexicon.links_from(model.here()).map(link => link.to) + model.worries
+  refused = words.filter(word => not model.choices().any(link => link.to == word))
+  drift_to(tab, rng.choice(refused) else "zzz")
+  expect tab.texts(css("#refusal")) != [""]
+}
+
+fn follow_a_sheep(tab: BrowserTab, edit model: Model) {
+  before = model.links_left() else return
+  tab.click("Count a sheep")
+  label = tab.attribute(css(".hinted"), "aria-label")
+  hint = model.choices().first_where(link => label == "{link.to} by {link.kind.name}")
+    else panic("a sheep suggests a step that can be taken")
+  model.count_sheep(hint)
+  expect read_screen(tab) == model.screen()
+  expect model.causes(hint.to).is_empty()
+  tab.click(css(".hinted"))
+  model.step(hint)
+  expect model.links_left() == before - 1
+}
+
+fn make_a_move(tab: BrowserTab, edit model: Model, edit rng: random.Rng) {
+  traps = model.choices().filter(link => not model.causes(link.to).is_empty())
+  calm = model.choices().filter(link => not traps.has(link))
+
+  // A step onto a worry, or one that loses the night, would seldom come up by chance.
+  rare = traps.filter(link => model.worries.has(link.to) or model.are_near(link.to, model.dream))
+  match rng.below(20) {
+    0 => tab.reload()
+    1 => type_a_refused_word(tab, model, edit rng)
+    2..=3 if not model.chain.is_empty() => {
+      tab.click("Step back")
+      model.step_back()
+    }
+    4..=5 if not rare.is_empty() => type_one_of(rare, tab, edit model, edit rng)
+    4..=7 => type_one_of(traps, tab, edit model, edit rng)
+    8..=10 => type_one_of(calm, tab, edit model, edit rng)
+    11..=13 => pick_a_word(tab, edit model, edit rng)
+    else => follow_a_sheep(tab, edit model)
+  }
+}
+
+fn shows(sight: Sight, before: Screen, after: Screen) -> Bool {
+  match sight {
+    :several_causes => after.connections.size > 1
+    :several_connections => after.connections.any(it => it.contains(" and rhymes with "))
+    :the_very_worry => after.connections.any(it => it.contains("the very worry"))
+    :several_words_lost => after.words.size < before.words.size - 1
+    :jolt_in_mid_chain => not after.connections.is_empty() and after.words.size > 2
+    :dead_end => after.links_to_go == ["no way on"] and not after.is_lost
+    :lost_night => after.is_lost
+    :won_night => not after.figures.is_empty()
+  }
+}
+
+test "in random play, the page says just what a plain model does" {
+  set_time_limit(180s)
+  lexicon = Frozen.of(english())
+  tab = open_tab("/")
+  var rng = random.new(1), unseen: List<Sight> = Sight.all
+  for _ in 0..12 {
+    var model = model_at_bedtime(tab, lexicon), screen = model.screen()
+    expect read_screen(tab) == screen
+    for _ in 0..25 {
+      make_a_move(tab, edit model, edit rng)
+      before = replace(edit screen, model.screen())
+      expect read_screen(tab) == screen
+      unseen.retain(sight => not shows(sight, before, screen))
+      if model.is_won() or screen.is_lost { break }
+    }
+
+    is_over = model.is_won() or screen.is_lost
+    tab.click(if is_over { "Start a fresh night" } else { "Fresh night" })
+    if not is_over and not model.chain.is_empty() { tab.click("Give up") }
+  }
+
+  expect unseen == []
+}
