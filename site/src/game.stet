@@ -4,6 +4,7 @@ import json { Json }
 import ./dealing { NightNumber }
 import ./lexicon { Lexicon, Link }
 import ./night { Jolt, Night, Plan }
+import ./routes { place_at }
 
 pub type Move = step(Link) | back | count_sheep
 pub Move is Json
@@ -21,26 +22,68 @@ const minutes_for_step = 3
 const minutes_for_sheep = 10
 const minutes_for_jolt = 25
 
-pub data Game {
-  number: NightNumber,
-  night: Night,
-  latest: Event = :began,
-  jolts: List<Jolt> = [],
-  sheep: Int = 0,
-  minutes_awake: Int = 0,
+pub type Game {
+  pub readonly number: NightNumber,
+  pub readonly night: Night,
+  pub readonly latest: Event = :began,
+  pub readonly jolts: List<Jolt> = [],
+  pub readonly sheep: Int = 0,
+  pub readonly minutes_awake: Int = 0,
+}
+  // What's on show is never stale: it's true of the night as it is now.
+  claim match @latest {
+    :began => @night.chain.is_empty() and @jolts.is_empty()
+    :drifted(from, link) => @night.chain.last() == link
+      and from == place_at(@night.start, @night.chain, @night.chain.size - 1).word
+    :jolted(jolt) => @jolts.last() == jolt
+    :let_go(_) | :counted_sheep => true
+  }
+  claim every jolt in @jolts { @night.mind.worries.has(jolt.word) }
+  // Nothing changes a night that has been won.
+  claim every method {
+    if (old @night).is_asleep() { identical(self, old self) }
+  }
+
+pub fn Game.new(lexicon: Frozen<Lexicon>, number: NightNumber, plan: Plan) -> Game {
+  claim result.number == number and identical(result.night, Night(lexicon, plan))
+  claim result.latest is :began and result.sheep == 0 and result.minutes_awake == 0
+
+  Game { number, night: Night(lexicon, plan) }
 }
 
 pub fn replay(lexicon: Frozen<Lexicon>, record: Record) -> Game {
-  var game = Game { number: record.number, night: Night(lexicon, record.plan) }
-  for move in record.moves {
-    match move {
-      :step(link) => game.step(link)
-      :back => game.step_back()
-      :count_sheep => game.count_sheep()
-    }
+  claim identical(some(result), Game(lexicon, record.number, record.plan).after_all(record.moves))
+
+  var game = Game(lexicon, record.number, record.plan)
+  for at, move in record.moves {
+    invariant identical(
+      some(game),
+      Game(lexicon, record.number, record.plan).after_all(record.moves[..at]),
+    )
+
+    game = game.after(move)
   }
 
   game
+}
+
+// Each move is made once, in order. It's none only if one of them panics, as when a count
+// overflows.
+pub spec fn Game.after_all(self, moves: [Move]) -> Game? {
+  last = moves.last() else return self
+  (try @after_all(moves[..moves.size - 1])).checked_after(last)
+}
+
+fn Game.checked_after(self, move: Move) -> Game? { @after(move) }
+
+pub fn Game.after(take self, move: Move) -> Game {
+  match move {
+    :step(link) => @step(link)
+    :back => @step_back()
+    :count_sheep => @count_sheep()
+  }
+
+  self
 }
 
 fn Game.step(edit self, link: Link) {

@@ -133,7 +133,9 @@ pub fn Model.screen(self) -> Screen {
     clock: "{(minutes / 60 - 1) % 12 + 1}:{(minutes % 60).zero_pad(2)}",
   }
 
-  if @is_won() { return Screen { ..screen, figures: ["{@chain.size}", "{@jolts}", "{@sheep}"] } }
+  if @is_won() {
+    return Screen { ..screen, figures: ["{@chain.size}", "{@jolts}", "{@sheep}"] }
+  }
 
   screen.worries = @worries.map(worry => loud(worry))
   screen.connections = @connections
@@ -142,7 +144,7 @@ pub fn Model.screen(self) -> Screen {
   if @links_left() is some(count) {
     screen.links_to_go = [if count == 1 { "1 link away" } else { "{count} links away" }]
     screen.note = [@note]
-  } else if (Model { ..self, chain: [] }).links_left() is some(_) {
+  } else if (Model { ..self, chain: [] }).links_left() is not none {
     screen.note = ["{@note} There’s no calm way on from here, so step back."]
   } else {
     screen.is_lost = true
@@ -186,7 +188,10 @@ fn loud(word: Str) -> Text { word.upper_ascii() }
 fn in_a_list(items: [Text]) -> Text {
   var text = ""
   for i, item in items {
-    if i > 0 { text.add(if i == items.size - 1 { " and " } else { ", " }) }
+    if i > 0 {
+      text.add(if i == items.size - 1 { " and " } else { ", " })
+    }
+
     text.add(item)
   }
 

@@ -27,7 +27,7 @@ pub type Night {
   pub readonly mind: Mind,
   pub readonly chain: List<Link>,
 }
-  claim @mind.worries.has(@start.word)
+  claim @mind.worries.has(@start.word) and @start.arrived_by is none
   claim @mind.is_calm(@start, @chain)
 
 pub fn Night.new(lexicon: Frozen<Lexicon>, plan: Plan) -> Night {

@@ -1,7 +1,8 @@
 // What a player can count on, in the brief's own terms. These don't use the helpers that the rules
 // are written with, so a slip in one of those would show here.
-import ./lexicon { Kind, Link }
-import ./night { Night }
+import ./game { Game, Move, Record, replay }
+import ./lexicon { Kind, Lexicon, Link }
+import ./night { Jolt, Night }
 
 // Every step of a chain names a link that really joins its two words.
 pub proof fn steps_name_real_links(night: Night) {
@@ -29,4 +30,123 @@ pub proof fn cut_off_is_final(now: Night, later: Night) {
   require identical(later.mind.lexicon, now.mind.lexicon)
   require every worry in now.mind.worries { later.mind.worries.has(worry) }
   claim if now.outlook() is :cut_off { not later.is_asleep() }
+}
+
+// The page shows a replay of the saved moves. Saving one more makes that move, once, in the game
+// that was on show, so the promises below are about what the player sees next.
+pub proof fn saving_a_move_makes_it(
+  lexicon: Frozen<Lexicon>,
+  was: Record,
+  now: Record,
+  move: Move,
+) {
+  require now.number == was.number and now.plan == was.plan and now.moves == was.moves + [move]
+  claim if Game.new(lexicon, was.number, was.plan) returns _ {
+    identical(replay(lexicon, now), replay(lexicon, was).after(move))
+  }
+
+  prove now.moves[..was.moves.size] == was.moves
+}
+
+spec fn last_word(night: Night) -> Text {
+  if night.chain.last() is some(link) { link.to } else { night.start.word }
+}
+
+spec fn can_be_tried(night: Night, link: Link) -> Bool {
+  here = last_word(night)
+  here != night.dream
+    and link.to != here
+    and night.chain.last()?.kind != link.kind
+    and night.mind.lexicon.links_from(here).has(link)
+}
+
+// The first step of a night is let off the nagging thought.
+spec fn wakes(night: Night, worry: Text, word: Text) -> Bool {
+  night.mind.worries.has(worry)
+    and not (night.chain.is_empty() and worry == night.start.word)
+    and is_within_a_link(night, worry, word)
+}
+
+spec fn is_within_a_link(night: Night, worry: Text, word: Text) -> Bool {
+  word == worry or any kind: Kind {
+    night.mind.lexicon.links_from(worry).has(Link { to: word, kind })
+  }
+}
+
+pub proof fn a_refused_step_costs_nothing(game: Game, link: Link) {
+  require not can_be_tried(game.night, link)
+  claim identical(game.after(:step(link)), game)
+}
+
+pub proof fn a_calm_step_is_taken_and_named(game: Game, link: Link) {
+  require can_be_tried(game.night, link)
+  require every worry in game.night.mind.worries { not wakes(game.night, worry, link.to) }
+
+  spec next = game.after(:step(link))
+  claim next.latest == :drifted(last_word(game.night), link)
+  claim next.night.chain == game.night.chain + [link]
+  claim next.night.mind.worries == game.night.mind.worries
+  claim next.minutes_awake == game.minutes_awake + 3
+  claim next.jolts == game.jolts and next.sheep == game.sheep
+}
+
+pub proof fn a_step_near_a_worry_shows_its_own_jolt(game: Game, link: Link, worry: Text) {
+  require can_be_tried(game.night, link) and wakes(game.night, worry, link.to)
+
+  spec next = game.after(:step(link))
+  claim next.latest is :jolted(jolt)
+    and is_jolt_of(game.night, link.to, jolt)
+    and next.night.chain + jolt.lost == game.night.chain
+    and next.jolts == game.jolts + [jolt]
+  claim every word: Text {
+    next.night.mind.worries.has(word) == (word == link.to or game.night.mind.worries.has(word))
+  }
+
+  claim next.minutes_awake == game.minutes_awake + 25 and next.sheep == game.sheep
+}
+
+// It names just the worries that the word woke, and each with just its links to the word.
+spec fn is_jolt_of(night: Night, word: Text, jolt: Jolt) -> Bool {
+  jolt.word == word
+    and (every worry: Text {
+      jolt.causes.any(cause => cause.worry == worry) == wakes(night, worry, word)
+    })
+    and every cause in jolt.causes {
+      every kind: Kind {
+        cause.kinds.has(kind)
+          == night.mind.lexicon.links_from(cause.worry).has(Link { to: word, kind })
+      }
+    }
+}
+
+// A jolt takes nothing that's before the first word that's too near the new worry.
+pub proof fn a_jolt_cuts_no_earlier_than_it_must(game: Game, link: Link) {
+  spec next = game.after(:step(link))
+  claim if next.night.chain.size < game.night.chain.size {
+    is_within_a_link(game.night, link.to, game.night.chain[next.night.chain.size].to)
+  }
+}
+
+pub proof fn stepping_back_is_free(game: Game) {
+  require not game.night.chain.is_empty() and last_word(game.night) != game.night.dream
+
+  spec next = game.after(:back)
+  claim next.latest == :let_go(last_word(game.night))
+  claim next.night.chain == game.night.chain[..game.night.chain.size - 1]
+  claim next.night.mind.worries == game.night.mind.worries
+  claim (next.minutes_awake, next.jolts, next.sheep) == (game.minutes_awake, game.jolts, game.sheep)
+}
+
+pub proof fn a_sheep_costs_only_time(game: Game) {
+  require game.latest is not :counted_sheep and last_word(game.night) != game.night.dream
+
+  spec next = game.after(:count_sheep)
+  claim next.latest is :counted_sheep and next.sheep == game.sheep + 1
+  claim next.minutes_awake == game.minutes_awake + 10
+  claim identical(next.night, game.night) and next.jolts == game.jolts
+}
+
+pub proof fn a_night_is_won_at_its_dream_and_stays_won(game: Game, move: Move) {
+  claim game.night.is_asleep() == (last_word(game.night) == game.night.dream)
+  claim if game.night.is_asleep() { identical(game.after(move), game) }
 }
