@@ -7,6 +7,9 @@ import ./state
 import ./thinking { Thinking }
 import ./worries { Worries }
 
+// Nothing is saved but through the diary's own methods, whose claims keep its dreams.
+claim never uses Storage.set except [state.play, state.begin_fresh_night, state.begin_same_night]
+
 view Page() {
   <div class="page dark" id="top">
     <Masthead/>

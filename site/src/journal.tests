@@ -23,3 +23,15 @@ test "the journal has each night that was won, once, and none that was lost" {
   tab.click(css(".entry strong", text: "RENT → CASH → CASE → SPACE → COMET"))
   expect tab.texts(css(".journal .vision .name")).join(" ") == "RENT CASH CASE SPACE COMET"
 }
+
+test "a dream that's won in one tab is kept, though another was about to give up on that night" {
+  tab = open_tab("/")
+  other = open_tab("/")
+  drift_to(tab, "cash")
+  other.click("Fresh night")
+  drift_to(tab, "case space comet")
+  other.click("Give up")
+  tab.click("Dream journal")
+  expect tab.is_visible("Night 2")
+  expect tab.texts(css(".entry strong")) == ["RENT → CASH → CASE → SPACE → COMET"]
+}

@@ -45,6 +45,13 @@ pub proof fn saving_a_move_makes_it(
     identical(replay(lexicon, now), replay(lexicon, was).after(move))
   }
 
+  // So a move from a tab that's behind can't undo a dream.
+  claim if Game.new(lexicon, was.number, was.plan) returns _ {
+    if replay(lexicon, was).night.is_asleep() {
+      identical(replay(lexicon, now), replay(lexicon, was))
+    }
+  }
+
   prove now.moves[..was.moves.size] == was.moves
 }
 
