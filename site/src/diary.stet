@@ -1,8 +1,9 @@
 // All that's saved: tonight's moves, and those of the earlier nights that were won.
 import json { Json }
-import ./dealing { first_plan }
+import ./dealing { NightNumber, can_be_won, deal, first_plan }
+import ./editions { Editions }
 import ./game { Game, Move, Record, replay }
-import ./lexicon { Lexicon }
+import ./night { Night }
 
 // `dreamed` has the earlier nights that were won, oldest first.
 pub type Diary { pub readonly tonight: Record, dreamed: List<Record> = [] }
@@ -11,19 +12,41 @@ pub type Diary { pub readonly tonight: Record, dreamed: List<Record> = [] }
 
 pub Diary is Json
 
-pub fn Diary.new() -> Diary { Diary { tonight: Record { number: 1, plan: first_plan } } }
+pub fn Diary.new(editions: Editions) -> Diary {
+  claim result.tonight.edition == editions.newest()
 
-fn is_won(lexicon: Frozen<Lexicon>, record: Record) -> Bool {
-  replay(lexicon, record).night.is_asleep()
+  Diary { tonight: Record { number: 1, edition: editions.newest(), plan: first_plan } }
 }
 
-fn Diary.won(self, lexicon: Frozen<Lexicon>) -> List<Record> {
-  (@dreamed + [@tonight]).filter(record => is_won(lexicon, record))
+pub fn fresh_night(editions: Editions, number: NightNumber) -> Record {
+  claim result.number == number and result.edition == editions.newest() and result.moves.is_empty()
+  claim can_be_won(Night(editions.lexicon(result.edition), result.plan))
+
+  Record { number, edition: editions.newest(), plan: deal(editions.current, number) }
+}
+
+pub fn game_of(editions: Editions, record: Record) -> Game {
+  replay(editions.lexicon(record.edition), record)
+}
+
+fn is_won(editions: Editions, record: Record) -> Bool {
+  game_of(editions, record).night.is_asleep()
+}
+
+fn Diary.won(self, editions: Editions) -> List<Record> {
+  (@dreamed + [@tonight]).filter(record => is_won(editions, record))
 }
 
 // What the journal lists, oldest first.
-pub fn Diary.dreams(self, lexicon: Frozen<Lexicon>) -> List<Game> {
-  @won(lexicon).map(record => replay(lexicon, record))
+pub fn Diary.dreams(self, editions: Editions) -> List<Game> {
+  @won(editions).map(record => game_of(editions, record))
+}
+
+// Whatever the next edition's words are, a night that's already saved plays out just as it did.
+pub proof fn a_new_edition_changes_no_saved_night(record: Record, was: Editions, now: Editions) {
+  require identical(now.past, was.past + [was.current]) and record.edition <= was.newest()
+  claim identical(game_of(now, record), game_of(was, record))
+  claim is_won(now, record) == is_won(was, record)
 }
 
 pub fn Diary.play(edit self, move: Move) {
@@ -33,12 +56,14 @@ pub fn Diary.play(edit self, move: Move) {
   @tonight.moves.push(move)
 }
 
-pub fn Diary.begin(edit self, lexicon: Frozen<Lexicon>, record: Record) {
+pub fn Diary.begin(edit self, editions: Editions, record: Record) {
   claim @tonight == record
 
   // The journal loses no dream and repeats none.
-  claim if not is_won(lexicon, record) { @won(lexicon) == (old self).won(lexicon) }
+  claim if not is_won(editions, record) { @won(editions) == (old self).won(editions) }
 
-  if is_won(lexicon, @tonight) { @dreamed.push(@tonight) }
+  // A tab that was opened before an edition came out can't tell whether its night was won.
+  is_too_new = @tonight.edition > editions.newest()
+  if is_too_new or is_won(editions, @tonight) { @dreamed.push(@tonight) }
   @tonight = record
 }

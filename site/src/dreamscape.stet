@@ -1,9 +1,9 @@
 // The picture of a finished night: every word of the chain, and every link between them.
 import ./game { Game }
 import ./layout { Point, dream_radius, ribbon, word_radius }
+import ./lexicon { Lexicon }
 import ./pictures { picture_of }
 import ./scenery { Scenery }
-import ./state
 import ./stories { landscape_of }
 import ./wording { link_name, loud }
 
@@ -49,6 +49,7 @@ pub view Dreamscape(game: Game) {
           style.animation-delay="{@beat * i}ms"
         >
           <Bubble
+            lexicon={game.night.mind.lexicon}
             word={word}
             radius={if i == @words.size - 1 { dream_radius } else { word_radius }}
           />
@@ -60,7 +61,7 @@ pub view Dreamscape(game: Game) {
       <g class="passage {link.kind.name}" style.animation-delay="{@beat * i + @beat / 2}ms">
         <LinkName
           middle={@frame.points[i].halfway_to(@frame.points[i + 1])}
-          name={link_name(state.words, @words[i], link.to, link.kind)}
+          name={link_name(game.night.mind.lexicon, @words[i], link.to, link.kind)}
         />
       </g>
     }
@@ -77,12 +78,12 @@ view LinkName(middle: Point, name: Str) {
   <text class="link-name" x={middle.x} y={middle.y + 5.0}>{name}</text>
 }
 
-view Bubble(word: Str, radius: F64) {
+view Bubble(lexicon: Frozen<Lexicon>, word: Str, radius: F64) {
   <g transform="scale({radius / word_radius})">
     <circle class="aura" r={word_radius + 9.0}/>
     <circle class="bubble" r={word_radius}/>
     <path class="gleam" d="M -47 -17 A 50 50 0 0 1 -21 -45"/>
-    if picture_of(state.words, word) is some(picture) {
+    if picture_of(lexicon, word) is some(picture) {
       <text class="picture" y="6">{picture}</text>
     } else {
       <Constellation word={word}/>

@@ -2,6 +2,7 @@
 // it's needed. So no saved text, however it was changed, can give a chain that breaks them.
 import json { Json }
 import ./dealing { NightNumber }
+import ./editions { Edition }
 import ./lexicon { Lexicon, Link }
 import ./night { Jolt, Night, Plan }
 import ./routes { place_at }
@@ -9,7 +10,13 @@ import ./routes { place_at }
 pub type Move = step(Link) | back | count_sheep
 pub Move is Json
 
-pub data Record is Json { number: NightNumber, plan: Plan, moves: List<Move> = [] }
+// The nights that were saved with no edition were all played in the first.
+pub data Record is Json {
+  number: NightNumber,
+  edition: Edition = 1,
+  plan: Plan,
+  moves: List<Move> = [],
+}
 
 pub type Event =
   | began

@@ -26,7 +26,7 @@ view Entry(game: Game) {
   <section>
     <button class="plain entry" aria-expanded={@is_open} on.click={@is_open = not @is_open}>
       <span class="picture" aria-hidden="true">
-        {picture_of(state.words, game.night.dream) else "💤"}
+        {picture_of(game.night.mind.lexicon, game.night.dream) else "💤"}
       </span>
       <span>
         <strong>{loud(game.night.words().join(" → "))}</strong>

@@ -35,3 +35,24 @@ test "a dream that's won in one tab is kept, though another was about to give up
   expect tab.is_visible("Night 2")
   expect tab.texts(css(".entry strong")) == ["RENT → CASH → CASE → SPACE → COMET"]
 }
+
+// This is what the page saved before it had editions. It has to be read like this for good.
+const first_diary = `{"tonight":{"number":2,"plan":{"nag":"leak","earlier":["speech","guest"],"dream":"ocean"},"moves":[{"step":{"to":"lead","kind":"letter"}}]},`
+  + `"dreamed":[{"number":1,"plan":{"nag":"rent","earlier":["lie","roof"],"dream":"comet"},"moves":[`
+  + `{"step":{"to":"rant","kind":"letter"}},"count_sheep",{"step":{"to":"tent","kind":"rhyme"}},"back",`
+  + `{"step":{"to":"bank","kind":"category"}},{"step":{"to":"bark","kind":"letter"}},`
+  + `{"step":{"to":"dark","kind":"rhyme"}},{"step":{"to":"comet","kind":"category"}}]}]}`
+
+test "a diary from the first release still has its dream, and its night in progress" {
+  tab = open_tab("/")
+  tab.store(:local, "diary", first_diary)
+  drift_to(tab, "said sand ocean")
+  tab.reload()
+  tab.click("Dream journal")
+  expect tab.texts(css(".entry strong"))
+    == ["LEAK → LEAD → SAID → SAND → OCEAN", "RENT → BANK → BARK → DARK → COMET"]
+  expect tab.texts(css(".entry small")) == ["Night 2, asleep at 11:12", "Night 1, asleep at 11:50"]
+  tab.click(css(".entry strong", text: "RENT → BANK → BARK → DARK → COMET"))
+  expect tab.texts(css(".journal .link-name"))
+    == ["money", "letter N → R", "rhyme", "the night sky"]
+}

@@ -72,6 +72,8 @@ fn link_groups(edit links: Map<Text, List<Link>>, groups: [List<Text>], kind: Ki
   }
 }
 
+pub fn Lexicon.words(self) -> List<Text> { @links.keys() }
+
 pub fn Lexicon.knows(self, word: Str) -> Bool { @links.has(word) }
 
 pub fn Lexicon.links_from(self, word: Str) -> [Link] {

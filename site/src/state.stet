@@ -1,15 +1,19 @@
 // What the page knows. Only the moves are stored, and everything else follows from them.
 import storage
-import ./dealing { best_route, deal }
-import ./diary { Diary }
-import ./game { Game, Move, Record, replay }
-import ./lexicon { Link, english }
+import ./dealing { best_route }
+import ./diary { Diary, fresh_night, game_of }
+import ./editions { english_editions }
+import ./game { Game, Move, Record }
+import ./lexicon { Link }
 import ./night { Night }
 
-pub live words = Frozen.of(english())
-live diary = storage.slot("diary", Diary())
+live editions = english_editions()
+live diary = storage.slot("diary", Diary(@editions))
+live edition = @diary.value.tonight.edition
 
-pub live played = replay(@words, @diary.value.tonight)
+// These are tonight's words. A dream in the journal may have others.
+pub live words = @editions.lexicon(@edition)
+pub live played = game_of(@editions, @diary.value.tonight)
 pub live night = @played.night
 pub live outlook = @night.outlook()
 
@@ -27,19 +31,19 @@ pub fn best_at_bedtime() -> List<Link> {
     else panic("a night that was won has a route")
 }
 
-pub fn dreams() -> List<Game> { @diary.value.dreams(@words) }
+pub fn dreams() -> List<Game> { @diary.value.dreams(@editions) }
 
 pub fn play(move: Move) { @diary.change(it => it.play(move)) }
 
 pub fn begin_fresh_night() {
   // The count can only run out if the saved text was changed by hand.
   number = @played.number.checked_add(1) else 1
-  begin(Record { number, plan: deal(@words, number) })
+  begin(fresh_night(@editions, number))
 }
 
 pub fn begin_same_night() { begin(Record { ..@diary.value.tonight, moves: [] }) }
 
 fn begin(record: Record) {
-  lexicon = copy @words
-  @diary.change(it => it.begin(lexicon, record))
+  known = copy @editions
+  @diary.change(it => it.begin(known, record))
 }

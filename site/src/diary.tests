@@ -1,0 +1,55 @@
+import ./editions { english_editions }
+import ./helpers { via, words_of }
+import ./lexicon { Lexicon }
+
+const rhymes: Str = embed "words/rhymes.txt"
+const categories: Str = embed "words/categories.txt"
+
+fn first_edition() -> Editions {
+  Editions { past: [], current: english_editions().lexicon(1) }
+}
+
+// In the next edition, BARK is a quarrel like LIE, which is a worry on the first night.
+fn with_a_quarrelsome_bark(editions: Editions) -> Editions {
+  next = Lexicon.parse(rhymes, categories.replace("quarrels: ", "quarrels: bark "))
+  Editions { past: editions.past + [editions.current], current: Frozen.of(next) }
+}
+
+fn Diary.go_by_bark(edit self) {
+  for link in [
+    via(:category, "bank"), via(:letter, "bark"), via(:rhyme, "dark"), via(:category, "comet"),
+  ] {
+    @play(:step(link))
+  }
+}
+
+fn Diary.listed(self, editions: Editions) -> List<Text> {
+  @dreams(editions).map(game => words_of(game.night.chain))
+}
+
+test "a dream stays in the journal when a new edition would have made it jolt" {
+  before = first_edition()
+  after = with_a_quarrelsome_bark(before)
+  var diary = Diary(before)
+  diary.go_by_bark()
+  expect diary.listed(after) == ["bank bark dark comet"]
+  diary.begin(after, fresh_night(after, 2))
+  expect diary.listed(after) == ["bank bark dark comet"]
+
+  var newcomer = Diary(after)
+  newcomer.go_by_bark()
+  expect newcomer.listed(after) == []
+}
+
+test "a page that doesn't have a night's edition keeps that night for one that does" {
+  with_bark = with_a_quarrelsome_bark(first_edition())
+  without = Editions {
+    past: with_bark.past + [with_bark.current],
+    current: first_edition().current,
+  }
+
+  var diary = Diary(without)
+  diary.go_by_bark()
+  diary.begin(with_bark, fresh_night(with_bark, 2))
+  expect diary.listed(with_bark) == [] and diary.listed(without) == ["bank bark dark comet"]
+}

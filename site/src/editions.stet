@@ -1,0 +1,27 @@
+// Every edition of the word lists that players have had. A night is saved as its moves, and other
+// words could give those another meaning, so it's replayed with the edition that it began in.
+import ./lexicon { Lexicon, english }
+
+// They're counted from 1.
+pub type Edition = Int where it >= 1
+
+// The rhymes and the categories of each edition before the one that's in words/, oldest first. To
+// change those lists, first copy both to a folder such as words/1/, and add a row here:
+//
+//     WordLists { rhymes: embed "words/1/rhymes.txt", categories: embed "words/1/categories.txt" },
+data WordLists { rhymes: Str, categories: Str }
+const past_lists: List<WordLists> = []
+
+pub data Editions { past: List<Frozen<Lexicon>>, current: Frozen<Lexicon> }
+
+pub fn english_editions() -> Editions {
+  past = past_lists.map(lists => Frozen.of(Lexicon.parse(lists.rhymes, lists.categories)))
+  Editions { past, current: Frozen.of(english()) }
+}
+
+pub fn Editions.newest(self) -> Edition { @past.size + 1 }
+
+// A night from a later edition, which a newer page has saved, makes do with the current one.
+pub fn Editions.lexicon(self, edition: Edition) -> Frozen<Lexicon> {
+  if edition <= @past.size { @past[edition - 1] } else { @current }
+}
