@@ -5,11 +5,14 @@ import ./lexicon { Lexicon, english }
 // They're counted from 1.
 pub type Edition = Int where it >= 1
 
-// The rhymes and the categories of each edition before the one that's in words/, oldest first. To
-// change those lists, first copy both to a folder such as words/1/, and add a row here:
-//
-//     WordLists { rhymes: embed "words/1/rhymes.txt", categories: embed "words/1/categories.txt" },
 data WordLists { rhymes: Str, categories: Str }
+
+// The lists of each edition before the one that's in words/, oldest first. To change the words,
+// first copy both lists to a folder such as words/1/, and add them here:
+//
+//     const rhymes_1: Str = embed "words/1/rhymes.txt"
+//     const categories_1: Str = embed "words/1/categories.txt"
+//     const past_lists: List<WordLists> = [WordLists { rhymes: rhymes_1, categories: categories_1 }]
 const past_lists: List<WordLists> = []
 
 pub data Editions { past: List<Frozen<Lexicon>>, current: Frozen<Lexicon> }
