@@ -24,6 +24,16 @@ pub fn links_to(night: Night, word: Str) -> List<Link> {
 
 // Why a word has no such link.
 pub fn problem_with(night: Night, word: Str) -> Problem {
+  spec links = night.mind.lexicon.links_from(night.place().word)
+  claim match result {
+    :blank => word.is_empty()
+    :unknown => not night.mind.lexicon.knows(word)
+    :same_word => word == night.place().word
+    :unlinked => every link in links { link.to != word }
+    :just_used(kind) => links.has(Link { to: word, kind })
+      and (not links_to(night, word).is_empty() or night.place().arrived_by == kind)
+  }
+
   here = night.place().word
   if word.is_empty() { return :blank }
   if word == here { return :same_word }

@@ -46,6 +46,7 @@ pub type Game {
     :let_go(_) | :counted_sheep => true
   }
   claim every jolt in @jolts { @night.mind.worries.has(jolt.word) }
+  claim every method { @number == old @number and @night.follows(old @night) }
   // Nothing changes a night that has been won.
   claim every method {
     if (old @night).is_asleep() { identical(self, old self) }
@@ -60,6 +61,7 @@ pub fn Game.new(lexicon: Frozen<Lexicon>, number: NightNumber, plan: Plan) -> Ga
 
 pub fn replay(lexicon: Frozen<Lexicon>, record: Record) -> Game {
   claim identical(some(result), Game(lexicon, record.number, record.plan).after_all(record.moves))
+  claim result.number == record.number and result.night.follows(Night(lexicon, record.plan))
 
   var game = Game(lexicon, record.number, record.plan)
   for at, move in record.moves {
@@ -67,6 +69,7 @@ pub fn replay(lexicon: Frozen<Lexicon>, record: Record) -> Game {
       some(game),
       Game(lexicon, record.number, record.plan).after_all(record.moves[..at]),
     )
+    invariant game.number == record.number and game.night.follows(Night(lexicon, record.plan))
 
     game = game.after(move)
   }

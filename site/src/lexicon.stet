@@ -92,5 +92,8 @@ pub fn Lexicon.categories_of(self, word: Str) -> List<Text> {
 }
 
 pub fn Lexicon.shared_category(self, first: Str, second: Str) -> Text? {
+  spec shared = @categories.filter(it => it.words.has(first) and it.words.has(second))
+  claim if result is some(name) { shared.any(it => it.name == name) } else { shared.is_empty() }
+
   @categories.first_where(it => it.words.has(first) and it.words.has(second))?.name
 }

@@ -45,6 +45,14 @@ pub fn Night.words(self) -> List<Text> { [@start.word] + @chain.map(link => link
 
 pub fn Night.is_asleep(self) -> Bool { @place().word == @dream }
 
+// It's the same night later on, which may have more worries but never has fewer.
+pub spec fn Night.follows(self, earlier: Night) -> Bool {
+  @start == earlier.start
+    and @dream == earlier.dream
+    and identical(@mind.lexicon, earlier.mind.lexicon)
+    and every worry in earlier.mind.worries { @mind.worries.has(worry) }
+}
+
 pub fn Night.step(edit self, link: Link) -> Outcome {
   spec before = old self
   spec from = before.place()

@@ -1,8 +1,11 @@
 // What a player can count on, in the brief's own terms. These don't use the helpers that the rules
 // are written with, so a slip in one of those would show here.
+import ./dealing { best_route }
 import ./game { Game, Move, Record, replay }
 import ./lexicon { Kind, Lexicon, Link }
 import ./night { Jolt, Night }
+import ./routes { Mind, Place, place_after }
+import ./search { leads_to }
 
 // Every step of a chain names a link that really joins its two words.
 pub proof fn steps_name_real_links(night: Night) {
@@ -156,4 +159,49 @@ pub proof fn a_sheep_costs_only_time(game: Game) {
 pub proof fn a_night_is_won_at_its_dream_and_stays_won(game: Game, move: Move) {
   claim game.night.is_asleep() == (last_word(game.night) == game.night.dream)
   claim if game.night.is_asleep() { identical(game.after(move), game) }
+}
+
+// A sheep suggests the first link of the outlook's route. That step is taken without a jolt, and
+// then the dream is exactly one link nearer.
+pub proof fn a_hint_leads_one_link_nearer(game: Game, route: List<Link>) {
+  require game.night.outlook() == :drifting(route) and not route.is_empty()
+
+  spec next = game.after(:step(route[0]))
+  claim next.night.chain == game.night.chain + [route[0]] and next.jolts == game.jolts
+  claim if route.size == 1 {
+    next.night.is_asleep()
+  } else {
+    next.night.outlook() is :drifting(rest) and rest.size == route.size - 1
+  }
+
+  spec night = game.night
+  prove identical(next.night.mind, night.mind) and next.night.dream == night.dream
+  prove next.night.place() == place_after(route[0])
+  prove leads_to(night.mind, night.place(), route, night.dream)
+  prove leads_to(night.mind, next.night.place(), route[1..], night.dream)
+
+  // A shorter way on from there would have made a shorter one from here.
+  prove every rest: List<Link> {
+    if rest.size < route.size - 1 {
+      not leads_to(night.mind, next.night.place(), rest, night.dream)
+    }
+  } by {
+    joins(night.mind, night.place(), route[0], rest, night.dream)
+  }
+
+  prove leads_to(night.mind, next.night.place(), [], night.dream) == next.night.is_asleep()
+}
+
+proof fn joins(mind: Mind, start: Place, first: Link, rest: [Link], goal: Str) {
+  require mind.is_calm_step(start, first) and rest.size < Size.max_items()
+  claim leads_to(mind, start, [first] + rest, goal)
+    == leads_to(mind, place_after(first), rest, goal)
+}
+
+// The morning's verdict always has a route to show, and the player's own was never shorter.
+pub proof fn a_won_night_had_a_route_at_bedtime(lexicon: Frozen<Lexicon>, record: Record) {
+  spec night = replay(lexicon, record).night
+  claim if night.is_asleep() {
+    best_route(Night(lexicon, record.plan)) is some(best) and best.size <= night.chain.size
+  }
 }

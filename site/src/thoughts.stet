@@ -7,7 +7,9 @@ pub const handful = 6
 
 // Every word that the sleeper could step to by this kind of link. Some of them may jolt.
 pub fn all_thoughts(night: Night, kind: Kind) -> List<Text> {
-  claim every word in result { night.mind.allows(night.place(), Link { to: word, kind }) }
+  claim every word: Text {
+    result.has(word) == night.mind.allows(night.place(), Link { to: word, kind })
+  }
 
   here = night.place()
   links = night.mind.lexicon.links_from(here.word)

@@ -12,6 +12,9 @@ pub table instruction(kind: Kind) -> Str {
 
 // Where the first letter that differs is.
 pub fn changed_position(from: Str, to: Str) -> Int? {
+  claim if result is some(at) { 0 <= at < min(from.size, to.size) and from[at] != to[at] }
+  claim if from.size == to.size and from != to { result is not none }
+
   for at in 0..min(from.size, to.size) {
     if from[at] != to[at] { return at }
   }
