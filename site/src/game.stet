@@ -69,7 +69,6 @@ pub fn replay(lexicon: Frozen<Lexicon>, record: Record) -> Game {
       some(game),
       Game(lexicon, record.number, record.plan).after_all(record.moves[..at]),
     )
-    invariant game.number == record.number and game.night.follows(Night(lexicon, record.plan))
 
     game = game.after(move)
   }

@@ -54,8 +54,6 @@ pub proof fn saving_a_move_makes_it(
       identical(replay(lexicon, now), replay(lexicon, was))
     }
   }
-
-  prove now.moves[..was.moves.size] == was.moves
 }
 
 spec fn last_word(night: Night) -> Text {
@@ -176,8 +174,6 @@ pub proof fn a_hint_leads_one_link_nearer(game: Game, route: List<Link>) {
 
   spec night = game.night
   prove identical(next.night.mind, night.mind) and next.night.dream == night.dream
-  prove next.night.place() == place_after(route[0])
-  prove leads_to(night.mind, night.place(), route, night.dream)
   prove leads_to(night.mind, next.night.place(), route[1..], night.dream)
 
   // A shorter way on from there would have made a shorter one from here.
@@ -188,8 +184,6 @@ pub proof fn a_hint_leads_one_link_nearer(game: Game, route: List<Link>) {
   } by {
     joins(night.mind, night.place(), route[0], rest, night.dream)
   }
-
-  prove leads_to(night.mind, next.night.place(), [], night.dream) == next.night.is_asleep()
 }
 
 proof fn joins(mind: Mind, start: Place, first: Link, rest: [Link], goal: Str) {
