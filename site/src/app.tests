@@ -141,3 +141,19 @@ test "each screen fits a small phone, and a jolt is brought into view" {
   drift_to(tab, "spark dark comet")
   expect tab.count(css(".dreamscape")) == 1 and not tab.overflows_horizontally(css("html"))
 }
+
+test "a saved night that could never have been dealt is still shown, and can be left" {
+  set_time_limit(120s)
+  tab = open_tab("/")
+  for (plan, heading) in [
+    (`{"nag":"","earlier":[""],"dream":""}`, "Asleep at 11:00"),
+    (`{"nag":"çà","earlier":[],"dream":"çà"}`, "Asleep at 11:00"),
+    (`{"nag":"çà","earlier":["zzz"],"dream":"comet"}`, "No sleep tonight"),
+    (`{"nag":"rent","earlier":["rent","rent"],"dream":"zzz"}`, "No sleep tonight"),
+  ] {
+    tab.store(:local, "diary", `{"tonight":{"number":1,"edition":99,"plan":` + plan + `}}`)
+    expect tab.has_text(css("main"), heading)
+    tab.click("Start a fresh night")
+    expect tab.is_visible("Night 2") and chain(tab) == "LEAK"
+  }
+}

@@ -6,8 +6,10 @@ import ./lexicon { Kind, Lexicon, Link }
 pub data Screen {
   words: List<Text>,
   link_names: List<Text>,
+  names_by_color: List<List<Text>>,
   links_to_go: List<Text> = [],
   worries: List<Text> = [],
+  stirred: List<Text> = [],
   connections: List<Text> = [],
   aftermath: List<Text> = [],
   note: List<Text> = [],
@@ -23,6 +25,7 @@ pub data Model {
   worries: List<Text>,
   note: Text,
   chain: List<Link> = [],
+  stirred: List<Text> = [],
   connections: List<Text> = [],
   aftermath: List<Text> = [],
   steps: Int = 0,
@@ -104,6 +107,7 @@ pub fn Model.step(edit self, link: Link) {
   @say("You lie back down, thinking of {loud(@here())}.")
   @connections = causes.map(worry => "{word} {@connection(link.to, worry)} {loud(worry)}")
   @aftermath = [aftermath]
+  @stirred = @worries.filter(worry => worry == link.to or causes.has(worry))
 }
 
 pub fn Model.step_back(edit self) {
@@ -122,14 +126,17 @@ fn Model.say(edit self, note: Str) {
   @note = note
   @connections = []
   @aftermath = []
+  @stirred = []
 }
 
 pub fn Model.screen(self) -> Screen {
   words = @words()
+  links = List.filled_by(@chain.size, i => (@chain[i].kind, @link_name(words[i], @chain[i])))
   minutes = 11 * 60 + 3 * @steps + 10 * @sheep + 25 * @jolts
   var screen = Screen {
     words: words.map(word => loud(word)),
-    link_names: List.filled_by(@chain.size, i => @link_name(words[i], @chain[i])),
+    link_names: links.map(link => link.1),
+    names_by_color: Kind.all.map(kind => links.filter(link => link.0 == kind).map(link => link.1)),
     clock: "{(minutes / 60 - 1) % 12 + 1}:{(minutes % 60).zero_pad(2)}",
   }
 
@@ -138,6 +145,7 @@ pub fn Model.screen(self) -> Screen {
   }
 
   screen.worries = @worries.map(worry => loud(worry))
+  screen.stirred = @stirred.map(worry => loud(worry))
   screen.connections = @connections
   screen.aftermath = @aftermath
   screen.links_to_go = ["no way on"]

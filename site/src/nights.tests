@@ -105,3 +105,12 @@ test "the page deals those same nights, whatever was played before" with test_ta
     expect night_on_show(tab) == line
   }
 }
+
+test "after the last night that can be counted, the first comes round again" with test_tabs {
+  tab = open_tab("/")
+  plan = `{"nag":"tent","earlier":[],"dream":"lamp"}`
+  tab.store(:local, "diary", `{"tonight":{"number":9223372036854775807,"plan":` + plan + `}}`)
+  expect tab.is_visible("Night 9223372036854775807")
+  tab.click("Fresh night")
+  expect night_on_show(tab) == dealt.lines()[0]
+}

@@ -47,3 +47,17 @@ test "a dead end only asks for a step back" {
   tab.click("Step back")
   expect tab.texts(css(".note")) == ["You let go of WALLET."] and chain(tab) == "RENT"
 }
+
+test "a lost night names each worry that's near the dream, and is given up without a question" {
+  tab = open_tab("/")
+  plan = `{"nag":"rent","earlier":["moon","lie","star"],"dream":"comet"}`
+  moves = `[{"step":{"to":"tent","kind":"rhyme"}}]`
+  tab.store(:local, "diary", `{"tonight":{"number":1,"plan":` + plan + `,"moves":` + moves + `}}`)
+  expect chain(tab) == "RENT TENT"
+  expect tab.has_text(
+    css(".sleepless p"),
+    "The dream itself is now within one link of MOON and STAR.",
+  )
+  tab.click("Fresh night")
+  expect tab.is_visible("Night 2")
+}

@@ -22,8 +22,12 @@ fn read_screen(tab: BrowserTab) -> Screen {
   Screen {
     words: tab.texts(css(".trail .word:not(.goal), .vision .name")),
     link_names: tab.texts(css(".join:not(.ahead), .link-name")),
+    names_by_color: Kind.all.map(
+      kind => tab.texts(css(".join.{kind.name}, .{kind.name} .link-name"))
+    ),
     links_to_go: tab.texts(css(".ahead")),
     worries: tab.texts(css(".worries strong")),
+    stirred: tab.texts(css(".stirred strong")),
     connections: tab.texts(css(".connection")),
     aftermath: tab.texts(css(".aftermath")),
     note: tab.texts(css(".note")),
@@ -120,7 +124,7 @@ test "in random play, the page says just what a plain model does" {
   set_time_limit(180s)
   lexicon = Frozen.of(english())
   tab = open_tab("/")
-  var rng = random.new(1), unseen: List<Sight> = Sight.all
+  var rng = random.new(1), unseen: List<Sight> = Sight.all, dreams = List<Text>()
   for _ in 0..12 {
     var model = model_at_bedtime(tab, lexicon), screen = model.screen()
     expect read_screen(tab) == screen
@@ -132,10 +136,13 @@ test "in random play, the page says just what a plain model does" {
       if model.is_won() or screen.is_lost { break }
     }
 
+    if model.is_won() { dreams.insert(0, screen.words.join(" → ")) }
     is_over = model.is_won() or screen.is_lost
     tab.click(if is_over { "Start a fresh night" } else { "Fresh night" })
     if not is_over and not model.chain.is_empty() { tab.click("Give up") }
   }
 
+  tab.click("Dream journal")
+  expect tab.texts(css(".entry strong")) == dreams
   expect unseen == []
 }

@@ -44,3 +44,10 @@ test "a jolt shows each of its causes, even the word itself" {
   expect tab.texts(css(".aftermath")) == ["RANT is still a worry."]
   expect tab.texts(css(".worries strong")) == ["RENT", "LIE", "ROOF", "RANT"]
 }
+
+test "a jolt shows all three connections, if there are three" {
+  tab = open_tab("/")
+  drift_to(tab, "tent cent")
+  expect tab.texts(css(".connection"))
+    == ["CENT is one letter from, rhymes with and shares the category “money” with RENT"]
+}
