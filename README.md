@@ -33,49 +33,93 @@ The brief left these open, and this is how they were decided.
 - The sleeper went to bed at eleven. A step takes 3 minutes, a hint ("Count a sheep") 10 and a jolt 25.
 - There are about 2,700 words and 59 categories, written by hand in site/src/words/. The rhymes follow
   an American accent. A real word, rhyme or meaning that isn't listed there doesn't count.
-- A night is made from its number, so it's the same for everyone. There are 26 pairs of a nagging
-  thought and a dream, which then come round again with the earlier worries dealt afresh.
+- A night is made from its number, so it's the same for everyone who has the same words. There are 26
+  pairs of a nagging thought and a dream, which then come round again with the earlier worries dealt
+  afresh.
+- A night keeps the words that it began with, even in the journal or when it's tried again. So a dream
+  that was won stays won after the lists have changed. A fresh night has the newest words.
 
 ## What's proved
 
 These hold for any table of links between words.
 
+**The chain**
+
 - Every step of a chain has a link that's in the table, and no two steps running are of one kind.
 - No word of a chain is a worry or one link from one, except that the first is linked to the nagging
   thought.
 - A step is refused exactly when it has no such link, repeats a kind, stays on its word, or comes after
-  the dream. A refused step changes nothing.
+  the dream. A refused step changes nothing. Any other step joins the chain, unless it's near a worry.
 - A jolt reports at least one worry. It reports all those that the word was too near, apart from one
   that the step was leaving, and no others. Each comes with exactly its links to the word. The jolt
-  makes that word a worry, and takes no more of the chain than it has to.
+  makes that word a worry, and cuts the chain just before its first word that's too near that one.
 - A night is called lost only if no route to the dream is left, and no later play could then win it.
   Otherwise there's a route, from the current word or from the start.
 - The route behind "3 links away" and the hints is a real one with no jolts, and none is shorter.
+  Taking its first link brings the dream exactly one link nearer.
+- A night that was won had a route at bedtime, and the shortest is no longer than the player's chain.
+
+**The game that the page is given to show**
+
+- It's the saved night, with each saved move made once and in order.
+- After a step that's taken, its latest event is that step, with its link and the word that it left.
+  After a step that jolts, it's the jolt that this step caused.
+- A step takes 3 minutes, a hint 10 and a jolt 25. Stepping back takes none, and drops just one word.
+- No move changes a night that has been won.
+- A lane chooses from exactly the words that its kind of link allows, and the reason that's picked for
+  refusing a typed word is a true one.
+
+**The journal**
+
+- Beginning a night loses no dream and repeats none, and an earlier night is never changed or removed.
+- Adding an edition of the word lists doesn't change how any saved night plays out.
+
+### Where the proofs stop
+
+- They're about values. No claim says what a view draws, or that state.stet hands it the right value.
+- They're about calls that return. It isn't proved that the search ends, or that nothing panics.
+- "One link from a worry" goes by the worry's own links. That links go both ways is only tested.
 - A night that's dealt can be won. That's checked by a search as it's dealt, which panics if the two
   words have no route at all. A test deals each of the 26 pairs.
+- The compiler checks that dealing uses no clock, chance or storage, and that the page saves only when
+  it makes a move or begins a night.
 
 ## What's only tested
 
 - That the table has the right links. A test compares it, for every pair of words, with a plain reading
   of the word lists and of "one letter apart". Nothing checks the lists against a dictionary.
-- All that the page shows: the links' names, the jolt's card, the clock, the hints, the dream's picture
-  and story, and the journal. Page tests read these back, and one plays at random and predicts each
-  jolt from the worries on the page.
+- That an edition of the lists never changes. A test has each one's fingerprint, and another opens a
+  diary as the first release saved it.
+- That a night stays the same from one release to the next. Nights 1 to 53 and five much later ones are
+  written out in full, and the page itself deals eight of them.
+- All that the page shows. One test plays 12 nights at random, and after every move compares the page
+  with a plain model: the chain, each link's name, the worries, each connection of a jolt, the words
+  that it shook off, the links still to go, the clock, and whether the night is lost or won. It fails
+  unless it has met a win, a loss, a dead end and several kinds of jolt. The dream's picture and story
+  are read back for a few fixed chains.
 - Saving. A night is stored as its moves and replayed through the rules. Tests cover a reload, two
-  tabs, full storage, and saved text that's damaged or forged.
+  tabs, full storage, and saved text that's damaged or forged. If that text can't be read at all, the
+  page starts again with an empty journal.
 - That nights take at least four links, for the first 52, and that the game and the dream fit a phone.
+
+## Changing the words
+
+An edit to rhymes.txt or categories.txt could turn a step of someone's saved dream into a jolt. So it
+has to be a new edition, and the tests fail until it is. site/src/editions.stet says how to make one.
+There's only one edition so far. The page reads them all as it opens, so gather edits into few.
 
 ## Where things are
 
 | In site/src/ | What it has |
 |-|-|
-| lexicon, words/ | The words and their links |
+| lexicon, editions, words/ | The words and their links, as they are and as they were |
 | routes, night, search | The rules, and the search for a route |
 | promises | The main rules again, as claims in the brief's own terms |
 | stories, dealing | How a night is made |
 | game, entry, thoughts | Replaying a night, reading a typed word, and choosing words to offer |
 | wording, telling, pictures, layout | What's said and drawn, as plain functions |
-| state | The one saved value, and what follows from it |
+| diary, state | The one saved value, and what follows from it |
+| model.tests, wandering.tests | A plain model of a night, and the random play that's compared with it |
 | app, and the rest | The views, each beside its style sheet |
 
 The page uses Stet's look, icons, dialogs and toasts. It leaves out widgets/combobox, since completing

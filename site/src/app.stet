@@ -7,7 +7,7 @@ import ./state
 import ./thinking { Thinking }
 import ./worries { Worries }
 
-// Nothing is saved but through the diary's own methods, whose claims keep its dreams.
+// The page saves only to make a move or to begin a night, and the diary's claims cover those.
 claim never uses Storage.set except [state.play, state.begin_fresh_night, state.begin_same_night]
 
 view Page() {
