@@ -53,3 +53,11 @@ test "a page that doesn't have a night's edition keeps that night for one that d
   diary.begin(with_bark, fresh_night(with_bark, 2))
   expect diary.listed(with_bark) == [] and diary.listed(without) == ["bank bark dark comet"]
 }
+
+test "a tab that was left open over a new edition shows no dream that's then lost" {
+  old_tab = first_edition()
+  new_tab = with_a_quarrelsome_bark(old_tab)
+  var diary = Diary(new_tab)
+  diary.go_by_bark()
+  expect diary.listed(old_tab) == diary.listed(new_tab)
+}

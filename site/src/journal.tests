@@ -56,3 +56,16 @@ test "a diary from the first release still has its dream, and its night in progr
   expect tab.texts(css(".journal .link-name"))
     == ["money", "letter N → R", "rhyme", "the night sky"]
 }
+
+test "a tab that lacks a night's words doesn't play that night with its own" {
+  tab = open_tab("/")
+  plan = `{"nag":"rent","earlier":["lie","roof"],"dream":"comet"}`
+  tab.store(:local, "diary", `{"tonight":{"number":1,"edition":99,"plan":` + plan + `}}`)
+  expect not tab.is_visible("Next word") and tab.count(css(".thought")) == 0
+  expect tab.has_text(css("main"), "Reload the page")
+
+  // After a rollback, reloading wouldn't help.
+  tab.click("Start a fresh night")
+  drift_to(tab, "lead said sand ocean")
+  expect tab.is_visible("Night 2") and tab.count(css(".dreamscape")) == 1
+}
