@@ -49,9 +49,16 @@ pub proof fn a_new_edition_changes_no_saved_night(record: Record, was: Editions,
   claim is_won(now, record) == is_won(was, record)
 }
 
-pub fn Diary.play(edit self, move: Move) {
+pub fn Diary.play(edit self, editions: Editions, move: Move) {
   claim @tonight == Record { ..old @tonight, moves: @tonight.moves }
   claim @tonight.moves == (old @tonight).moves + [move] and @dreamed == old @dreamed
+
+  // What a player sees after a move is what they'll find after a reload, whatever came out since.
+  claim every newer: Editions {
+    if @tonight != old @tonight and newer.extends(editions) {
+      identical(game_of(newer, @tonight), game_of(editions, @tonight))
+    }
+  }
 
   @tonight.moves.push(move)
 }

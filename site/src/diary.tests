@@ -15,11 +15,11 @@ fn with_a_quarrelsome_bark(editions: Editions) -> Editions {
   Editions { past: editions.past + [editions.current], current: Frozen.of(next) }
 }
 
-fn Diary.go_by_bark(edit self) {
+fn Diary.go_by_bark(edit self, editions: Editions) {
   for link in [
     via(:category, "bank"), via(:letter, "bark"), via(:rhyme, "dark"), via(:category, "comet"),
   ] {
-    @play(:step(link))
+    @play(editions, :step(link))
   }
 }
 
@@ -31,13 +31,13 @@ test "a dream stays in the journal when a new edition would have made it jolt" {
   before = first_edition()
   after = with_a_quarrelsome_bark(before)
   var diary = Diary(before)
-  diary.go_by_bark()
+  diary.go_by_bark(before)
   expect diary.listed(after) == ["bank bark dark comet"]
   diary.begin(after, fresh_night(after, 2))
   expect diary.listed(after) == ["bank bark dark comet"]
 
   var newcomer = Diary(after)
-  newcomer.go_by_bark()
+  newcomer.go_by_bark(after)
   expect newcomer.listed(after) == []
 }
 
@@ -49,7 +49,7 @@ test "a page that doesn't have a night's edition keeps that night for one that d
   }
 
   var diary = Diary(without)
-  diary.go_by_bark()
+  diary.go_by_bark(without)
   diary.begin(with_bark, fresh_night(with_bark, 2))
   expect diary.listed(with_bark) == [] and diary.listed(without) == ["bank bark dark comet"]
 }
@@ -58,6 +58,6 @@ test "a tab that was left open over a new edition shows no dream that's then los
   old_tab = first_edition()
   new_tab = with_a_quarrelsome_bark(old_tab)
   var diary = Diary(new_tab)
-  diary.go_by_bark()
+  diary.go_by_bark(old_tab)
   expect diary.listed(old_tab) == diary.listed(new_tab)
 }

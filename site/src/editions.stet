@@ -28,3 +28,10 @@ pub fn Editions.newest(self) -> Edition { @past.size + 1 }
 pub fn Editions.lexicon(self, edition: Edition) -> Frozen<Lexicon> {
   if edition <= @past.size { @past[edition - 1] } else { @current }
 }
+
+// These are the earlier ones, and then one or more that came out since.
+pub spec fn Editions.extends(self, earlier: Editions) -> Bool {
+  earlier.past.size < @past.size
+    and identical(@past[earlier.past.size], earlier.current)
+    and every i, lexicon in earlier.past { identical(@past[i], lexicon) }
+}

@@ -33,7 +33,10 @@ pub fn best_at_bedtime() -> List<Link> {
 
 pub fn dreams() -> List<Game> { @diary.value.dreams(@editions) }
 
-pub fn play(move: Move) { @diary.change(it => it.play(move)) }
+pub fn play(move: Move) {
+  known = copy @editions
+  @diary.change(it => it.play(known, move))
+}
 
 pub fn begin_fresh_night() {
   // The count can only run out if the saved text was changed by hand.
