@@ -37,7 +37,8 @@ The brief left these open, and this is how they were decided.
   pairs of a nagging thought and a dream, which then come round again with the earlier worries dealt
   afresh.
 - A night keeps the words that it began with, even in the journal or when it's tried again. So a dream
-  that was won stays won after the lists have changed. A fresh night has the newest words.
+  that was won stays won after the lists have changed. A fresh night has the newest words. A tab that
+  was opened before a night's words came out won't play it, and asks to be reloaded.
 
 ## What's proved
 
@@ -73,6 +74,8 @@ These hold for any table of links between words.
 
 - Beginning a night loses no dream and repeats none, and an earlier night is never changed or removed.
 - Adding an edition of the word lists doesn't change how any saved night plays out.
+- A move is saved exactly when the page has that night's edition, and then plays out the same on any
+  newer page.
 
 ### Where the proofs stop
 

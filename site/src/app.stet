@@ -3,6 +3,7 @@ import widgets/toasts
 import ./bedroom { Bedroom }
 import ./masthead { Masthead }
 import ./morning { Asleep }
+import ./saving { Outdated }
 import ./state
 import ./thinking { Thinking }
 import ./worries { Worries }
@@ -12,16 +13,20 @@ claim never uses Storage.set except [state.play, state.begin_fresh_night, state.
 
 view Page() {
   <div class="page dark" id="top">
-    <Masthead/>
-    if state.night.is_asleep() {
-      <Asleep/>
-    } else {
-      <main class="awake">
-        <div class="bedside"><Worries/><Bedroom/></div>
-        <Thinking/>
-      </main>
-    }
+    if state.is_outdated { <Outdated/> } else { <Tonight/> }
     <dialog.ConfirmDialog/>
     <toasts.ToastList/>
   </div>
+}
+
+view Tonight() {
+  <Masthead/>
+  if state.night.is_asleep() {
+    <Asleep/>
+  } else {
+    <main class="awake">
+      <div class="bedside"><Worries/><Bedroom/></div>
+      <Thinking/>
+    </main>
+  }
 }

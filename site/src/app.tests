@@ -151,9 +151,12 @@ test "a saved night that could never have been dealt is still shown, and can be 
     (`{"nag":"çà","earlier":["zzz"],"dream":"comet"}`, "No sleep tonight"),
     (`{"nag":"rent","earlier":["rent","rent"],"dream":"zzz"}`, "No sleep tonight"),
   ] {
-    tab.store(:local, "diary", `{"tonight":{"number":1,"edition":99,"plan":` + plan + `}}`)
-    expect tab.has_text(css("main"), heading)
-    tab.click("Start a fresh night")
-    expect tab.is_visible("Night 2") and chain(tab) == "LEAK"
+    for (edition, shown) in [("1", heading), ("99", "Tonight has newer words")] {
+      record = `{"number":1,"edition":` + edition + `,"plan":` + plan + `}`
+      tab.store(:local, "diary", `{"tonight":` + record + `}`)
+      expect tab.has_text(css("main"), shown)
+      tab.click("Start a fresh night")
+      expect tab.is_visible("Night 2") and chain(tab) == "LEAK"
+    }
   }
 }

@@ -51,7 +51,12 @@ pub proof fn a_new_edition_changes_no_saved_night(record: Record, was: Editions,
 
 pub fn Diary.play(edit self, editions: Editions, move: Move) {
   claim @tonight == Record { ..old @tonight, moves: @tonight.moves }
-  claim @tonight.moves == (old @tonight).moves + [move] and @dreamed == old @dreamed
+  claim @dreamed == old @dreamed
+  claim if @tonight.edition <= editions.newest() {
+    @tonight.moves == (old @tonight).moves + [move]
+  } else {
+    @tonight == old @tonight
+  }
 
   // What a player sees after a move is what they'll find after a reload, whatever came out since.
   claim every newer: Editions {
@@ -60,7 +65,7 @@ pub fn Diary.play(edit self, editions: Editions, move: Move) {
     }
   }
 
-  @tonight.moves.push(move)
+  if editions.has(@tonight.edition) { @tonight.moves.push(move) }
 }
 
 pub fn Diary.begin(edit self, editions: Editions, record: Record) {
@@ -69,8 +74,7 @@ pub fn Diary.begin(edit self, editions: Editions, record: Record) {
   // The journal loses no dream and repeats none.
   claim if not is_won(editions, record) { @won(editions) == (old self).won(editions) }
 
-  // A tab that was opened before an edition came out can't tell whether its night was won.
-  is_too_new = @tonight.edition > editions.newest()
-  if is_too_new or is_won(editions, @tonight) { @dreamed.push(@tonight) }
+  // Without a night's words, there's no telling whether it was won.
+  if not editions.has(@tonight.edition) or is_won(editions, @tonight) { @dreamed.push(@tonight) }
   @tonight = record
 }

@@ -24,7 +24,11 @@ pub fn english_editions() -> Editions {
 
 pub fn Editions.newest(self) -> Edition { @past.size + 1 }
 
-// A night from a later edition, which a newer page has saved, makes do with the current one.
+// A tab that was opened before an edition came out doesn't have it.
+pub fn Editions.has(self, edition: Edition) -> Bool { edition <= @newest() }
+
+// An edition that's missing makes do with the current one. That serves for listing a dream, but a
+// night mustn't be played on with it.
 pub fn Editions.lexicon(self, edition: Edition) -> Frozen<Lexicon> {
   if edition <= @past.size { @past[edition - 1] } else { @current }
 }

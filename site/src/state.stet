@@ -11,6 +11,9 @@ live editions = english_editions()
 live diary = storage.slot("diary", Diary(@editions))
 live edition = @diary.value.tonight.edition
 
+// A newer page began tonight, with words that this one doesn't have.
+pub live is_outdated = not @editions.has(@edition)
+
 // These are tonight's words. A dream in the journal may have others.
 pub live words = @editions.lexicon(@edition)
 pub live played = game_of(@editions, @diary.value.tonight)
