@@ -52,6 +52,7 @@ test "a diary from the first release still has its dream, and its night in progr
   expect tab.texts(css(".entry strong"))
     == ["LEAK → LEAD → SAID → SAND → OCEAN", "RENT → BANK → BARK → DARK → COMET"]
   expect tab.texts(css(".entry small")) == ["Night 2, asleep at 11:12", "Night 1, asleep at 11:50"]
+  expect tab.stored(:local, "diary") == first_diary
   tab.click(css(".entry strong", text: "RENT → BANK → BARK → DARK → COMET"))
   expect tab.texts(css(".journal .link-name"))
     == ["money", "letter N → R", "rhyme", "the night sky"]
@@ -60,7 +61,7 @@ test "a diary from the first release still has its dream, and its night in progr
 test "a tab that lacks a night's words doesn't play that night with its own" {
   tab = open_tab("/")
   plan = `{"nag":"rent","earlier":["lie","roof"],"dream":"comet"}`
-  tab.store(:local, "diary", `{"tonight":{"number":1,"edition":99,"plan":` + plan + `}}`)
+  tab.store(:unsent, "diary", `{"tonight":{"number":1,"edition":99,"plan":` + plan + `}}`)
   expect not tab.is_visible("Next word") and tab.count(css(".thought")) == 0
   expect tab.has_text(css("main"), "Reload the page")
 

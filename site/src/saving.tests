@@ -14,3 +14,12 @@ test "a dream outlasts a browser that's killed just after it was won" {
   tab.reload()
   expect tab.texts(css(".vision .name")).join(" ") == "RENT CASH CASE SPACE COMET"
 }
+
+test "a release that kept the diary in :local can't overwrite the one that's kept now" {
+  tab = open_tab("/")
+  drift_to(tab, "cash case space comet")
+  plan = `{"nag":"leak","earlier":[],"dream":"ocean"}`
+  tab.store(:local, "diary", `{"tonight":{"number":2,"plan":` + plan + `}}`)
+  tab.reload()
+  expect tab.is_visible("Night 1") and tab.count(css(".dreamscape")) == 1
+}

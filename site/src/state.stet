@@ -8,7 +8,11 @@ import ./lexicon { Link }
 import ./night { Night }
 
 live editions = english_editions()
-live diary = storage.slot("diary", Diary(@editions))
+
+// A browser that's killed can lose a minute of :local, so the diary is kept in :unsent. It starts
+// out as whatever an earlier release left in :local, which is only ever read.
+live earlier_diary = storage.slot("diary", Diary(@editions))
+live diary = storage.slot("diary", @earlier_diary.value, area: :unsent)
 live edition = @diary.value.tonight.edition
 
 // A newer page began tonight, with words that this one doesn't have.
