@@ -23,3 +23,21 @@ test "a release that kept the diary in :local can't overwrite the one that's kep
   tab.reload()
   expect tab.is_visible("Night 1") and tab.count(css(".dreamscape")) == 1
 }
+
+const won_night = `{"number":1,"plan":{"nag":"rent","earlier":[],"dream":"tent"},`
+  + `"moves":[{"step":{"to":"tent","kind":"rhyme"}}]}`
+
+fn diary_with(move: Str) -> Text {
+  tonight = `{"number":2,"plan":{"nag":"leak","earlier":[],"dream":"ocean"},"moves":[` + move + `]}`
+  `{"tonight":` + tonight + `,"dreamed":[` + won_night + `]}`
+}
+
+test "the player is warned before a diary that can't be read is replaced" {
+  tab = open_tab("/")
+  tab.store(:unsent, "diary", diary_with(`"take_a_nap"`))
+  expect tab.has_text(css("body"), "Your saved dreams couldn’t be read")
+
+  drift_to(tab, "tent")
+  expect not tab.has_text(css("body"), "couldn’t be read")
+  expect tab.stored(:unsent, "diary.unread") == diary_with(`"take_a_nap"`)
+}
