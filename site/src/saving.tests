@@ -1,4 +1,4 @@
-import test_tabs { css, open_tab }
+import test_tabs { TabStorageArea, css, open_tab }
 import ./player { drift_to }
 
 with test_tabs
@@ -40,4 +40,18 @@ test "the player is warned before a diary that can't be read is replaced" {
   drift_to(tab, "tent")
   expect not tab.has_text(css("body"), "couldn’t be read")
   expect tab.stored(:unsent, "diary.unread") == diary_with(`"take_a_nap"`)
+}
+
+test "wherever a diary is kept or cut short, its dream is listed or the player is told why not" {
+  set_time_limit(120s)
+  area = each(TabStorageArea.local, TabStorageArea.unsent)
+  whole = diary_with(`"back"`)
+  tab = open_tab("/")
+  tab.click("Dream journal")
+  for size in 0..=whole.size {
+    tab.store(area, "diary", whole[..size])
+    is_listed = tab.texts(css(".entry strong")) == ["RENT → TENT"]
+    expect is_listed == (size == whole.size)
+    expect is_listed != tab.has_text(css("body"), "Your saved dreams couldn’t be read")
+  }
 }
