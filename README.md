@@ -102,7 +102,7 @@ These hold for any table of links between words.
   are read back for a few fixed chains.
 - Saving. A night is stored as its moves and replayed through the rules. Tests cover a reload, two
   tabs, full storage, and saved text that's damaged or forged. If that text can't be read at all, the
-  page starts again with an empty journal.
+  page says so before the player goes on without it. The text is kept, but the page can't restore it.
 - That the diary is kept where it outlasts a crash, and that an earlier release's diary is carried over
   and left as it was. No test kills a browser. That was tried by hand, in Chromium.
 - That nights take at least four links, for the first 52, and that the game and the dream fit a phone.

@@ -3,7 +3,7 @@ import widgets/toasts
 import ./bedroom { Bedroom }
 import ./masthead { Masthead }
 import ./morning { Asleep }
-import ./saving { Outdated }
+import ./saving { Outdated, UnreadableWarning }
 import ./state
 import ./thinking { Thinking }
 import ./worries { Worries }
@@ -21,6 +21,7 @@ view Page() {
 
 view Tonight() {
   <Masthead/>
+  if state.is_unreadable { <UnreadableWarning/> }
   if state.night.is_asleep() {
     <Asleep/>
   } else {

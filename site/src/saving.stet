@@ -11,3 +11,9 @@ pub view Outdated() {
     <button on.click={state.begin_fresh_night()}>"Start a fresh night"</button>
   </main>
 }
+
+pub view UnreadableWarning() {
+  <p class="alert warning" role="alert">
+    "Your saved dreams couldn’t be read. A newer version of the game may have saved them, so try reloading the page. If you play on instead, the journal will go on without them."
+  </p>
+}

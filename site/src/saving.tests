@@ -33,13 +33,15 @@ fn diary_with(move: Str) -> Text {
 }
 
 test "the player is warned before a diary that can't be read is replaced" {
+  area = each(TabStorageArea.local, TabStorageArea.unsent)
   tab = open_tab("/")
-  tab.store(:unsent, "diary", diary_with(`"take_a_nap"`))
+  tab.store(area, "diary", diary_with(`"take_a_nap"`))
   expect tab.has_text(css("body"), "Your saved dreams couldn’t be read")
 
   drift_to(tab, "tent")
   expect not tab.has_text(css("body"), "couldn’t be read")
-  expect tab.stored(:unsent, "diary.unread") == diary_with(`"take_a_nap"`)
+  key = if area == :local { "diary" } else { "diary.unread" }
+  expect tab.stored(area, key) == diary_with(`"take_a_nap"`)
 }
 
 test "wherever a diary is kept or cut short, its dream is listed or the player is told why not" {

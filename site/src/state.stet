@@ -15,6 +15,9 @@ live earlier_diary = storage.slot("diary", Diary(@editions))
 live diary = storage.slot("diary", @earlier_diary.value, area: :unsent)
 live edition = @diary.value.tonight.edition
 
+pub live is_unreadable =
+  @diary.is_unreadable or (@diary.found is none and @earlier_diary.is_unreadable)
+
 // A newer page began tonight, with words that this one doesn't have.
 pub live is_outdated = not @editions.has(@edition)
 
