@@ -68,10 +68,12 @@ These hold for any table of links between words.
 - A step takes 3 minutes, a hint 10 and a jolt 25. Stepping back takes none, and drops just one word.
 - No move changes a night that has been won.
 - A lane chooses from exactly the words that its kind of link allows, and the reason that's picked for
-  refusing a typed word is a true one.
+  refusing a typed word is a true one. The links that are offered for a typed word all lead to it.
 
 **The journal**
 
+- It has just the saved nights that reached their dream, each replayed with its own edition if the page
+  has that.
 - Beginning a night loses no dream and repeats none, and an earlier night is never changed or removed.
 - Adding an edition of the word lists doesn't change how any saved night plays out.
 - A move is saved exactly when the page has that night's edition, and then plays out the same on any

@@ -39,7 +39,18 @@ fn Diary.won(self, editions: Editions) -> List<Record> {
 
 // What the journal lists, oldest first.
 pub fn Diary.dreams(self, editions: Editions) -> List<Game> {
+  // Each is replayed with the words that it began with.
+  spec nights = @won(editions)
+  claim result.size == nights.size
+  claim every i, night in nights { identical(result[i], game_of(editions, night)) }
+
   @won(editions).map(record => game_of(editions, record))
+}
+
+// The claims about the journal go by `won`, so this says what that has to mean.
+pub proof fn won_means_the_dream_was_reached(diary: Diary, editions: Editions, night: Record) {
+  spec is_saved = diary.dreamed.has(night) or night == diary.tonight
+  claim diary.won(editions).has(night) == (is_saved and game_of(editions, night).night.is_asleep())
 }
 
 // Whatever the next edition's words are, a night that's already saved plays out just as it did.

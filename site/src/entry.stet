@@ -14,6 +14,7 @@ pub fn tidy(typed: Str) -> Text { unicode.lower(unicode.trim(typed)) }
 
 // The links by which the sleeper could step to this word.
 pub fn links_to(night: Night, word: Str) -> List<Link> {
+  claim every link in result { link.to == word }
   claim every kind: Kind {
     result.has(Link { to: word, kind }) == night.mind.allows(night.place(), Link { to: word, kind })
   }
