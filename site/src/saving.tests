@@ -1,5 +1,5 @@
 import test_tabs { TabStorageArea, css, open_tab }
-import ./player { drift_to }
+import ./player { chain, drift_to }
 
 with test_tabs
 
@@ -56,4 +56,25 @@ test "wherever a diary is kept or cut short, its dream is listed or the player i
     expect is_listed == (size == whole.size)
     expect is_listed != tab.has_text(css("body"), "Your saved dreams couldn’t be read")
   }
+}
+
+test "however a night is left, no other night goes with it" {
+  (words, buttons) = each(
+    ("", "Fresh night"),
+    ("cash", "Fresh night, Give up"),
+    ("fee ski sky", "Start a fresh night"),
+    ("fee ski sky", "Try this night again"),
+    ("cash case space comet", "Start a fresh night"),
+    ("cash case space comet", "Try this night again"),
+  )
+
+  tab = open_tab("/")
+  drift_to(tab, words)
+
+  // Another tab has moved on, and this one hasn't heard yet.
+  later = diary_with(`{"step":{"to":"lead","kind":"letter"}}`)
+  tab.store(:unsent, "diary", later, is_heard: false)
+  for button in buttons.split_text(", ") { tab.click(button) }
+
+  expect tab.is_visible("Night 2") and chain(tab) == "LEAK LEAD"
 }
