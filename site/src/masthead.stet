@@ -35,6 +35,7 @@ pub view Masthead() {
 action ask_for_fresh_night() {
   skip if running
 
+  leaving = state.played.number
   is_over = state.outlook is :asleep | :cut_off
   if not is_over and not state.night.chain.is_empty() {
     if not await dialog.confirm(
@@ -47,5 +48,5 @@ action ask_for_fresh_night() {
     }
   }
 
-  state.begin_fresh_night()
+  state.begin_fresh_night(leaving)
 }

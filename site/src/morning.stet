@@ -21,7 +21,9 @@ pub view Asleep() {
       <div class="row">
         <button on.click={copy_dream(@game)}><Icon name={icons.copy_icon}/>"Copy the dream"</button>
         <button on.click={state.begin_same_night()}>"Try this night again"</button>
-        <button class="primary" on.click={state.begin_fresh_night()}>"Start a fresh night"</button>
+        <button class="primary" on.click={state.begin_fresh_night(state.played.number)}>
+          "Start a fresh night"
+        </button>
       </div>
     </header>
     <Dreamscape game={@game}/>

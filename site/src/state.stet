@@ -1,6 +1,6 @@
 // What the page knows. Only the moves are stored, and everything else follows from them.
 import storage
-import ./dealing { best_route }
+import ./dealing { NightNumber, best_route }
 import ./diary { Diary, fresh_night, game_of }
 import ./editions { english_editions }
 import ./game { Game, Move, Record }
@@ -48,15 +48,18 @@ pub fn play(move: Move) {
   @diary.change(it => it.play(known, move))
 }
 
-pub fn begin_fresh_night() {
+pub fn begin_fresh_night(leaving: NightNumber) {
   // The count can only run out if the saved text was changed by hand.
-  number = @played.number.checked_add(1) else 1
-  begin(fresh_night(@editions, number))
+  number = leaving.checked_add(1) else 1
+  begin(leaving, fresh_night(@editions, number))
 }
 
-pub fn begin_same_night() { begin(Record { ..@diary.value.tonight, moves: [] }) }
+pub fn begin_same_night() {
+  begin(@played.number, Record { ..@diary.value.tonight, moves: [] })
+}
 
-fn begin(record: Record) {
+// If another tab has left that night already, the one that it's playing now isn't thrown away.
+fn begin(leaving: NightNumber, record: Record) {
   known = copy @editions
-  @diary.change(it => it.begin(known, record))
+  @diary.change(it => if it.tonight.number == leaving { it.begin(known, record) })
 }
