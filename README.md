@@ -40,6 +40,18 @@ The brief left these open, and this is how they were decided.
   that was won stays won after the lists have changed. A fresh night has the newest words. A tab that
   was opened before a night's words came out won't play it, and asks to be reloaded.
 
+## Questions for the owner
+
+- **Should a damaged diary be salvaged?** One move that can't be read costs the whole journal, after a
+  warning. Reading it a night at a time would keep the other dreams.
+- **Should a change of rules keep old dreams?** Editions cover the words alone. A stricter rule about
+  steps or jolts would drop from the journal each dream that broke it, unless the rules had editions too.
+- **Should play in an earlier release be merged in?** Those keep the diary in `:local`, and it's carried
+  over just once, at the first move in this one. What's won in one after that, in a tab left open or
+  after a rollback, isn't added.
+- **Should a player be able to go back to a night?** "Fresh night" only goes forward, and doesn't ask
+  first unless there's a chain.
+
 ## What's proved
 
 These hold for any table of links between words.
@@ -105,6 +117,7 @@ These hold for any table of links between words.
 - Saving. A night is stored as its moves and replayed through the rules. Tests cover a reload, two
   tabs, full storage, and saved text that's damaged or forged. If that text can't be read at all, the
   page says so before the player goes on without it. The text is kept, but the page can't restore it.
+- That a tab which is behind can't throw away a later night by leaving its own.
 - That the diary is kept where it outlasts a crash, and that an earlier release's diary is carried over
   and left as it was. No test kills a browser. That was tried by hand, in Chromium.
 - That nights take at least four links, for the first 52, and that the game and the dream fit a phone.
@@ -125,7 +138,7 @@ There's only one edition so far. The page reads them all as it opens, so gather 
 | stories, dealing | How a night is made |
 | game, entry, thoughts | Replaying a night, reading a typed word, and choosing words to offer |
 | wording, telling, pictures, layout | What's said and drawn, as plain functions |
-| diary, state | The one saved value, and what follows from it |
+| diary, state, saving | The saved value, what follows from it, and what's said if it can't be used |
 | model.tests, wandering.tests | A plain model of a night, and the random play that's compared with it |
 | app, and the rest | The views, each beside its style sheet |
 
