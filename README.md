@@ -40,17 +40,42 @@ The brief left these open, and this is how they were decided.
   that was won stays won after the lists have changed. A fresh night has the newest words. A tab that
   was opened before a night's words came out won't play it, and asks to be reloaded.
 
-## Questions for the owner
+The owner settled these.
 
-- **Should a damaged diary be salvaged?** One move that can't be read costs the whole journal, after a
-  warning. Reading it a night at a time would keep the other dreams.
-- **Should a change of rules keep old dreams?** Editions cover the words alone. A stricter rule about
-  steps or jolts would drop from the journal each dream that broke it, unless the rules had editions too.
-- **Should play in an earlier release be merged in?** Those keep the diary in `:local`, and it's carried
-  over just once, at the first move in this one. What's won in one after that, in a tab left open or
-  after a rollback, isn't added.
-- **Should a player be able to go back to a night?** "Fresh night" only goes forward, and doesn't ask
-  first unless there's a chain.
+- Numbered nights only go forward, except that an own night gives back the one that was left for it.
+- A damaged diary isn't salvaged. One move that can't be read costs the whole journal, after a warning.
+- Play in an earlier release isn't merged in. Its diary is carried over just once, at the first move in
+  this one. What's won in it after that, in a tab left open or after a rollback, isn't added.
+- A dream that was won must stay in the journal, whatever rules change later. Editions cover only the
+  words, so whoever changes a rule of play has to keep the old one for the nights that were played by it.
+
+### Your own night
+
+"Your own night" makes a night from the player's worry, and "Copy a link" sends it to a friend. These
+must always hold:
+
+- An own night, whether made or opened from a link, can be won, and its shortest route at bedtime has
+  the chosen length. Ordinary is 4 or 5 links, and Long is 6 or more.
+- A word brought for one night changes no other night or dream.
+- A link opens the same night for everyone, in this release and later ones.
+
+And these are its other rules.
+
+- The worry is one word of 2 to 12 letters, A to Z, ignoring case and surrounding spaces.
+- If it's in no category, the player picks a built-in one. For that night alone it's in that category,
+  and is linked both ways to the words one letter from it. It gains no rhymes.
+- The game picks one of its dream words, and two to five earlier worries that read as worries. None of
+  those is within one link of the player's word or of the dream.
+- If it finds no such night, it says so and changes nothing. That may happen only for Long, and for at
+  most half of the words that have a category. Either answer takes about two seconds at most.
+- Two own nights running with one word and length have different dreams, unless only one can be found.
+- Every rule of play applies, and it says "Your own night" wherever a number would be. Beginning one
+  asks before giving up a chain.
+- It uses up no number. A fresh night after it is the numbered night that was last left, from its start,
+  or the next if that night's dream is in the journal.
+- A link has the night and none of the sender's moves. It shows the worry and the dream, and begins the
+  night only if it's accepted. It's refused with a reason if it can't be read, needs newer words, or has
+  a night that breaks the rules on the word, nearness or length.
 
 ## What's proved
 
