@@ -105,7 +105,7 @@ pub fn Model.step(edit self, link: Link) {
   }
 
   @say("You lie back down, thinking of {loud(@here())}.")
-  @connections = causes.map(worry => "{word} {@connection(link.to, worry)} {loud(worry)}")
+  @connections = causes.map(worry => "{word} {@connection(link.to, worry)}")
   @aftermath = [aftermath]
   @stirred = @worries.filter(worry => worry == link.to or causes.has(worry))
 }
@@ -175,8 +175,9 @@ fn Model.link_name(self, from: Str, link: Link) -> Text {
 }
 
 fn Model.connection(self, word: Str, worry: Str) -> Text {
-  if word == worry { return "is the very worry" }
-  in_a_list(@kinds_linking(word, worry).map(kind => @relation(word, worry, kind)))
+  if word == worry { return "is already a worry" }
+  relations = @kinds_linking(word, worry).map(kind => @relation(word, worry, kind))
+  "{in_a_list(relations)} {loud(worry)}"
 }
 
 fn Model.relation(self, word: Str, other: Str, kind: Kind) -> Text {

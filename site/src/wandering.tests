@@ -11,7 +11,7 @@ with test_tabs
 type Sight =
   | several_causes
   | several_connections
-  | the_very_worry
+  | already_a_worry
   | several_words_lost
   | jolt_in_mid_chain
   | dead_end
@@ -111,7 +111,7 @@ fn shows(sight: Sight, before: Screen, after: Screen) -> Bool {
   match sight {
     :several_causes => after.connections.size > 1
     :several_connections => after.connections.any(it => it.contains(" and rhymes with "))
-    :the_very_worry => after.connections.any(it => it.contains("the very worry"))
+    :already_a_worry => after.connections.any(it => it.contains("is already a worry"))
     :several_words_lost => after.words.size < before.words.size - 1
     :jolt_in_mid_chain => not after.connections.is_empty() and after.words.size > 2
     :dead_end => after.links_to_go == ["no way on"] and not after.is_lost

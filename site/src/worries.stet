@@ -61,14 +61,18 @@ pub view JoltCard(jolt: Jolt) {
 
 view Connection(word: Str, cause: Cause) {
   <p class="connection">
-    <strong>{loud(word)}</strong>
-    <span class="wire">" {connection(word, cause)} "</span>
-    <strong class="cause">{loud(cause.worry)}</strong>
+    if cause.kinds.is_empty() {
+      <strong class="cause">{loud(word)}</strong>
+      <span class="wire">" is already a worry"</span>
+    } else {
+      <strong>{loud(word)}</strong>
+      <span class="wire">" {connection(word, cause)} "</span>
+      <strong class="cause">{loud(cause.worry)}</strong>
+    }
   </p>
 }
 
 fn connection(word: Str, cause: Cause) -> Text {
-  if cause.kinds.is_empty() { return "is the very worry" }
   listed(cause.kinds.map(kind => relation(state.words, word, cause.worry, kind)))
 }
 

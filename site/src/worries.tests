@@ -40,7 +40,7 @@ test "a jolt shows each of its causes, even the word itself" {
   expect tab.texts(css(".aftermath")) == ["Now RANT is a worry too."]
   drift_to(tab, "rant")
   expect tab.texts(css(".connection"))
-    == ["RANT shares the category “quarrels” with LIE", "RANT is the very worry RANT"]
+    == ["RANT shares the category “quarrels” with LIE", "RANT is already a worry"]
   expect tab.texts(css(".aftermath")) == ["RANT is still a worry."]
   expect tab.texts(css(".worries strong")) == ["RENT", "LIE", "ROOF", "RANT"]
 }
