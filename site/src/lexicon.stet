@@ -12,7 +12,12 @@ pub data Link is Json { to: Text, kind: Kind }
 
 pub data Category { name: Text, words: List<Text> }
 
-pub type Lexicon { links: Map<Text, List<Link>>, pub readonly categories: List<Category> }
+pub type Lexicon {
+  links: Frozen<Map<Text, List<Link>>>,
+  // These take the place of a word's `links`, so that bringing a word needn't copy the whole table.
+  amended: Map<Text, List<Link>> = Map(),
+  pub readonly categories: List<Category>,
+}
 
 pub fn english() -> Lexicon { Lexicon.parse(rhymes_file, categories_file) }
 
@@ -30,7 +35,7 @@ pub fn Lexicon.parse(rhymes: Str, categories: Str) -> Lexicon {
   link_groups(edit links, spelling_groups(links.keys()), :letter)
   link_groups(edit links, families, :rhyme)
   link_groups(edit links, groups, :category)
-  Lexicon { links, categories: named }
+  Lexicon { links: Frozen.of(links), categories: named }
 }
 
 // The lines of a file in words/, without its comments.
@@ -72,11 +77,45 @@ fn link_groups(edit links: Map<Text, List<Link>>, groups: [List<Text>], kind: Ki
   }
 }
 
-pub fn Lexicon.words(self) -> List<Text> { @links.keys() }
+// The same words, with one that a player has brought and put in a category. It's linked to the
+// words that are one letter from it too, but it gains no rhymes.
+pub fn Lexicon.with_word(take self, word: Str, category: Str) -> Lexicon {
+  for other in @words() {
+    if is_one_letter_apart(word, other) { @join(word, other, :letter) }
+  }
 
-pub fn Lexicon.knows(self, word: Str) -> Bool { @links.has(word) }
+  at = @categories.find_where(it => it.name == category) else return self
+  for other in copy @categories[at].words { @join(word, other, :category) }
+
+  @categories[at].words.push(word)
+  self
+}
+
+fn is_one_letter_apart(first: Str, second: Str) -> Bool {
+  if first.size != second.size { return false }
+  var differences = 0
+  for at, letter in first.bytes {
+    if letter != second[at] { differences += 1 }
+  }
+
+  differences == 1
+}
+
+fn Lexicon.join(edit self, first: Str, second: Str, kind: Kind) {
+  for (from, to) in [(first, second), (second, first)] {
+    link = Link { to, kind }
+    if not @links_from(from).has(link) { @amended[from] = @links_from(from) + [link] }
+  }
+}
+
+pub fn Lexicon.words(self) -> List<Text> {
+  @links.keys() + @amended.keys().filter(word => not @links.has(word))
+}
+
+pub fn Lexicon.knows(self, word: Str) -> Bool { @links.has(word) or @amended.has(word) }
 
 pub fn Lexicon.links_from(self, word: Str) -> [Link] {
+  if @amended.get(word) is some(links) { return links }
   if @links.get(word) is some(links) { links } else { [] }
 }
 

@@ -74,3 +74,46 @@ test "for every pair of words, the links are just those that the rules describe"
     expect links.size == expected.size and expected.all(link => links.has(link))
   }
 }
+
+fn linked_by(kind: Kind, lexicon: Lexicon, word: Str) -> List<Text> {
+  lexicon.links_from(word).filter(link => link.kind == kind).map(link => link.to).sorted()
+}
+
+test "a new word that's brought gains letter and category links, but no rhymes" {
+  lexicon = english().with_word("kids", "people")
+  expect lexicon.knows("kids") and lexicon.categories_of("kids") == ["people"]
+  expect linked_by(:letter, lexicon, "kids") == ["kiss"]
+  expect linked_by(:rhyme, lexicon, "kids") == []
+  expect lexicon.kinds_between("kiss", "kids") == [:letter]
+  expect lexicon.shared_category("aunt", "kids") == "people"
+}
+
+test "a known word that's brought keeps its links, each just once" {
+  lexicon = english().with_word("health", "ailments")
+  expect linked_by(:letter, lexicon, "health") == ["wealth"]
+  expect linked_by(:rhyme, lexicon, "health") == ["stealth", "wealth"]
+  expect linked_by(:category, lexicon, "health").size == 21
+}
+
+test "bringing a word gives the table that adding it to the lists would have" {
+  set_time_limit(120s)
+  (word, category) = each(
+    ("mortgage", "money"),
+    ("kids", "people"),
+    ("health", "ailments"),
+    ("zent", "money"),
+    ("ax", "tools"),
+    ("bad", "bedtime"),
+  )
+
+  brought = english().with_word(word, category)
+  lists = categories_file.replace("\n{category}: ", "\n{category}: {word} ")
+  listed = Lexicon.parse(rhymes_file, lists)
+  expect brought.words().sorted() == listed.words().sorted()
+  for other in listed.words() {
+    expect brought.categories_of(other) == listed.categories_of(other)
+    for kind in Kind.all {
+      expect linked_by(kind, brought, other) == linked_by(kind, listed, other)
+    }
+  }
+}
