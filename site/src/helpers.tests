@@ -1,4 +1,6 @@
 import ./lexicon { Kind, Lexicon, Link }
+import ./night { Plan }
+import ./own { OwnNight }
 
 // A lexicon that's small enough to search by hand. It has two ways from RENT to MOON:
 //
@@ -25,3 +27,8 @@ pub fn toy_lexicon() -> Frozen<Lexicon> {
 pub fn via(kind: Kind, word: Str) -> Link { Link { to: word, kind } }
 
 pub fn words_of(route: [Link]) -> Text { route.map(link => link.to).join(" ") }
+
+pub fn mortgage_night() -> OwnNight {
+  plan = Plan { nag: "mortgage", earlier: ["lie", "roof"], dream: "comet" }
+  OwnNight { edition: 1, plan, category: "money", length: :ordinary }
+}

@@ -1,0 +1,86 @@
+// A night that's made from the player's own worry, and the rules that it has to keep.
+import json { Json }
+import unicode
+import ./dealing { best_route }
+import ./editions { Edition, Editions }
+import ./lexicon { Lexicon }
+import ./night { Night, Plan }
+
+pub type Length = ordinary | long
+pub Length is Json
+
+pub table Length.fits(self, links: Int) -> Bool {
+  :ordinary | 4..=5 => true
+  :long     | 6..   => true
+  _         | _     => false
+}
+
+pub const fewest_worries = 2
+pub const most_worries = 5
+
+// The player's word is the plan's nag. It's given a category only if it has none of its own.
+pub data OwnNight { edition: Edition, plan: Plan, category: Text? = none, length: Length }
+
+pub type WordProblem = blank | several_words | not_letters | too_short | too_long
+
+// Only A to Z are lowered, or else a sign such as the kelvin's would pass for a letter.
+pub fn tidy_worry(typed: Str) -> Text { unicode.trim(typed).lower_ascii() }
+
+pub fn problem_with_worry(word: Str) -> WordProblem? {
+  if word.is_empty() { return :blank }
+  if word.has(' ') { return :several_words }
+  if not word.bytes.all(letter => letter is 'a'..='z') { return :not_letters }
+  if word.size < 2 { return :too_short }
+  if word.size > 12 { return :too_long }
+  none
+}
+
+pub fn needs_category(lexicon: Lexicon, word: Str) -> Bool {
+  lexicon.categories_of(word).is_empty()
+}
+
+// The words that a night is played with.
+pub fn words_for(lexicon: Frozen<Lexicon>, word: Str, category: Text?) -> Frozen<Lexicon> {
+  name = category else return lexicon
+  Frozen.of(lexicon.value.with_word(word, name))
+}
+
+pub fn OwnNight.at_bedtime(self, editions: Editions) -> Night {
+  Night(words_for(editions.lexicon(@edition), @plan.nag, @category), @plan)
+}
+
+pub type Flaw =
+  | newer_words
+  | word(WordProblem)
+  | category         // It has none, or one that isn't built in, or a second one.
+  | earlier_worries  // There are too few or too many, or one is unknown or repeated.
+  | too_near(worry: Text, word: Text)
+  | length
+
+// This doesn't ask whether the dream and the worries are ones that the game would pick today, since
+// a link has to go on opening after those lists have changed.
+pub fn OwnNight.flaw(self, editions: Editions) -> Flaw? {
+  if not editions.has(@edition) { return :newer_words }
+  if problem_with_worry(@plan.nag) is some(problem) { return :word(problem) }
+
+  lexicon = editions.lexicon(@edition)
+  if needs_category(lexicon, @plan.nag) != (@category is not none) { return :category }
+  if @category is some(name) and not lexicon.categories.any(it => it.name == name) {
+    return :category
+  }
+
+  earlier = @plan.earlier
+  if not (fewest_worries <= earlier.size <= most_worries) { return :earlier_worries }
+  if earlier.any(worry => not lexicon.knows(worry) or earlier.count(it => it == worry) > 1) {
+    return :earlier_worries
+  }
+
+  night = @at_bedtime(editions)
+  for word in [@plan.nag, @plan.dream] {
+    if earlier.first_where(worry => night.mind.is_near(worry, word)) is some(worry) {
+      return :too_near(worry, word)
+    }
+  }
+
+  if best_route(night) is some(route) and @length.fits(route.size) { none } else { :length }
+}
