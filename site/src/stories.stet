@@ -38,6 +38,18 @@ pub const stories: List<Story> = [
   story("age", "When did that knee begin to creak?", "volcano", :sea),
 ]
 
+// The nagging thoughts are too few to make a Long night for most words, so own nights have these too.
+const other_worries: Str = """
+  ache bank blame burn cost crash curse doubt drain dread exam fault fear fee feud fever fine fire
+  flood flu ghost grade grief grudge guilt jail loan pain rash shame smoke spider stain storm stress
+  threat tick time trash vet war wasp weight work wound
+  """
+
+// The words that an own night may have for its earlier worries.
+pub fn earlier_worries() -> List<Text> {
+  (stories.map(story => story.nag) + other_worries.words().list()).map(word => Text(word))
+}
+
 pub fn thought_about(word: Str) -> Str? { stories.first_where(it => it.nag == word)?.thought }
 
 pub fn landscape_of(dream: Str) -> Landscape {
