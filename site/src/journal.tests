@@ -61,7 +61,7 @@ test "a diary from the first release still has its dream, and its night in progr
 test "a tab that lacks a night's words doesn't play that night with its own" {
   tab = open_tab("/")
   plan = `{"nag":"rent","earlier":["lie","roof"],"dream":"comet"}`
-  tab.store(:unsent, "diary", `{"tonight":{"number":1,"edition":99,"plan":` + plan + `}}`)
+  tab.store(:unsent, "nights", `{"tonight":{"number":1,"edition":99,"plan":` + plan + `}}`)
   expect not tab.is_visible("Next word") and tab.count(css(".thought")) == 0
   expect tab.has_text(css("main"), "Reload the page")
 

@@ -15,11 +15,12 @@ test "a dream outlasts a browser that's killed just after it was won" {
   expect tab.texts(css(".vision .name")).join(" ") == "RENT CASH CASE SPACE COMET"
 }
 
-test "a release that kept the diary in :local can't overwrite the one that's kept now" {
+test "an earlier release can't overwrite the diary that's kept now" {
+  area = each(TabStorageArea.local, TabStorageArea.unsent)
   tab = open_tab("/")
   drift_to(tab, "cash case space comet")
   plan = `{"nag":"leak","earlier":[],"dream":"ocean"}`
-  tab.store(:local, "diary", `{"tonight":{"number":2,"plan":` + plan + `}}`)
+  tab.store(area, "diary", `{"tonight":{"number":2,"plan":` + plan + `}}`)
   tab.reload()
   expect tab.is_visible("Night 1") and tab.count(css(".dreamscape")) == 1
 }
@@ -32,26 +33,44 @@ fn diary_with(move: Str) -> Text {
   `{"tonight":` + tonight + `,"dreamed":[` + won_night + `]}`
 }
 
-test "the player is warned before a diary that can't be read is replaced" {
-  area = each(TabStorageArea.local, TabStorageArea.unsent)
+// Where each release has kept the diary, oldest first.
+const places: List<(TabStorageArea, Str)> = [
+  (:local, "diary"), (:unsent, "diary"), (:unsent, "nights"),
+]
+
+test "the last release's diary is carried over in place of the first's, and left as it was" {
   tab = open_tab("/")
-  tab.store(area, "diary", diary_with(`"take_a_nap"`))
+  tab.store(:local, "diary", "damaged")
+  tab.store(:unsent, "diary", diary_with(`{"step":{"to":"lead","kind":"letter"}}`))
+  expect not tab.has_text(css("body"), "couldn’t be read")
+  drift_to(tab, "said")
+  tab.reload()
+  expect tab.is_visible("Night 2") and chain(tab) == "LEAK LEAD SAID"
+  expect tab.stored(:unsent, "diary") == diary_with(`{"step":{"to":"lead","kind":"letter"}}`)
+  tab.click("Dream journal")
+  expect tab.texts(css(".entry strong")) == ["RENT → TENT"]
+}
+
+test "the player is warned before a diary that can't be read is replaced" {
+  (area, key) = each(places)
+  tab = open_tab("/")
+  tab.store(area, key, diary_with(`"take_a_nap"`))
   expect tab.has_text(css("body"), "Your saved dreams couldn’t be read")
 
   drift_to(tab, "tent")
   expect not tab.has_text(css("body"), "couldn’t be read")
-  key = if area == :local { "diary" } else { "diary.unread" }
-  expect tab.stored(area, key) == diary_with(`"take_a_nap"`)
+  kept_as = if key == "diary" { key } else { "nights.unread" }
+  expect tab.stored(area, kept_as) == diary_with(`"take_a_nap"`)
 }
 
 test "wherever a diary is kept or cut short, its dream is listed or the player is told why not" {
   set_time_limit(120s)
-  area = each(TabStorageArea.local, TabStorageArea.unsent)
+  (area, key) = each(places)
   whole = diary_with(`"back"`)
   tab = open_tab("/")
   tab.click("Dream journal")
   for size in 0..=whole.size {
-    tab.store(area, "diary", whole[..size])
+    tab.store(area, key, whole[..size])
     is_listed = tab.texts(css(".entry strong")) == ["RENT → TENT"]
     expect is_listed == (size == whole.size)
     expect is_listed != tab.has_text(css("body"), "Your saved dreams couldn’t be read")
@@ -73,7 +92,7 @@ test "however a night is left, no other night goes with it" {
 
   // Another tab has moved on, and this one hasn't heard yet.
   later = diary_with(`{"step":{"to":"lead","kind":"letter"}}`)
-  tab.store(:unsent, "diary", later, is_heard: false)
+  tab.store(:unsent, "nights", later, is_heard: false)
   for button in buttons.split_text(", ") { tab.click(button) }
 
   expect tab.is_visible("Night 2") and chain(tab) == "LEAK LEAD"

@@ -9,14 +9,18 @@ import ./night { Night }
 
 live editions = english_editions()
 
-// A browser that's killed can lose a minute of :local, so the diary is kept in :unsent. It starts
-// out as whatever an earlier release left in :local, which is only ever read.
-live earlier_diary = storage.slot("diary", Diary(@editions))
-live diary = storage.slot("diary", @earlier_diary.value, area: :unsent)
+// The diary starts out as whatever earlier releases left, which is only ever read. It has a key of
+// its own because they'd drop its own nights if they saved it. It's in :unsent because a browser
+// that's killed can lose a minute of :local.
+live first_diary = storage.slot("diary", Diary(@editions))
+live second_diary = storage.slot("diary", @first_diary.value, area: :unsent)
+live diary = storage.slot("nights", @second_diary.value, area: :unsent)
 live edition = @diary.value.tonight.edition
 
-pub live is_unreadable =
-  @diary.is_unreadable or (@diary.found is none and @earlier_diary.is_unreadable)
+live was_unreadable =
+  @second_diary.is_unreadable or (@second_diary.found is none and @first_diary.is_unreadable)
+
+pub live is_unreadable = @diary.is_unreadable or (@diary.found is none and @was_unreadable)
 
 // A newer page began tonight, with words that this one doesn't have.
 pub live is_outdated = not @editions.has(@edition)

@@ -38,7 +38,8 @@ pub const stories: List<Story> = [
   story("age", "When did that knee begin to creak?", "volcano", :sea),
 ]
 
-// The nagging thoughts are too few to make a Long night for most words, so own nights have these too.
+// The nagging thoughts are too few to make a Long night for most words, so own nights have these
+// too.
 const other_worries: Str = """
   ache bank blame burn cost crash curse doubt drain dread exam fault fear fee feud fever fine fire
   flood flu ghost grade grief grudge guilt jail loan pain rash shame smoke spider stain storm stress
