@@ -77,6 +77,12 @@ And these are its other rules.
   night only if it's accepted. It's refused with a reason if it can't be read, needs newer words, or has
   a night that breaks the rules on the word, nearness or length.
 
+## A question for the owner
+
+- **Should a lost night run on to dawn?** A numbered one always has, with the clock at 6:00. The ticket
+  for own nights has the clock say 11:28 once the mortgage night is lost, so an own night stops at the
+  jolt that lost it. One line of bedroom.stet would make the two alike, either way.
+
 ## What's proved
 
 These hold for any table of links between words.

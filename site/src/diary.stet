@@ -2,11 +2,17 @@
 import json { Json }
 import ./dealing { NightNumber, can_be_won, deal, first_plan }
 import ./editions { Editions }
-import ./game { Game, Move, Record, replay }
+import ./game { Choices, Game, Move, Record, replay }
 import ./night { Night }
+import ./own { OwnNight, words_for }
 
 // `dreamed` has the earlier nights that were won, oldest first.
-pub type Diary { pub readonly tonight: Record, dreamed: List<Record> = [] }
+pub type Diary {
+  pub readonly tonight: Record,
+  dreamed: List<Record> = [],
+  // The dream of the latest own night, which the next one avoids.
+  pub readonly last_own_dream: Text? = none,
+}
   // A night that's been put away is never changed or taken out.
   claim every method { (old @dreamed).is_prefix_of(@dreamed) }
 
@@ -25,8 +31,24 @@ pub fn fresh_night(editions: Editions, number: NightNumber) -> Record {
   Record { number, edition: editions.newest(), plan: deal(editions.current, number) }
 }
 
+// The number of a fresh night. An own night gives back the one that was left for it, unless the
+// journal has that one's dream.
+pub fn Diary.next_number(self, editions: Editions) -> NightNumber {
+  left = @tonight.number
+  is_done_with = @tonight.own is none
+    or @dreamed.any(night => night.own is none and night.number == left and is_won(editions, night))
+
+  // The count can only run out if the saved text was changed by hand.
+  if is_done_with { left.checked_add(1) else 1 } else { left }
+}
+
+pub fn Diary.own_night(self, night: OwnNight) -> Record {
+  own = Choices { category: night.category, length: night.length }
+  Record { number: @tonight.number, edition: night.edition, plan: night.plan, own }
+}
+
 pub fn game_of(editions: Editions, record: Record) -> Game {
-  replay(editions.lexicon(record.edition), record)
+  replay(words_for(editions.lexicon(record.edition), record.plan.nag, record.own?.category), record)
 }
 
 fn is_won(editions: Editions, record: Record) -> Bool {
@@ -87,5 +109,6 @@ pub fn Diary.begin(edit self, editions: Editions, record: Record) {
 
   // Without a night's words, there's no telling whether it was won.
   if not editions.has(@tonight.edition) or is_won(editions, @tonight) { @dreamed.push(@tonight) }
+  if record.own is not none { @last_own_dream = record.plan.dream }
   @tonight = record
 }

@@ -1,5 +1,5 @@
 import ./editions { english_editions }
-import ./helpers { via, words_of }
+import ./helpers { mortgage_night, via, words_of }
 import ./lexicon { Lexicon }
 
 const rhymes: Str = embed "words/rhymes.txt"
@@ -60,4 +60,50 @@ test "a tab that was left open over a new edition shows no dream that's then los
   var diary = Diary(new_tab)
   diary.go_by_bark(old_tab)
   expect diary.listed(old_tab) == diary.listed(new_tab)
+}
+
+fn Diary.begin_mortgage_night(edit self, editions: Editions) {
+  @begin(editions, @own_night(mortgage_night()))
+}
+
+test "own nights use up no number, even when they're won" {
+  editions = first_edition()
+  var diary = Diary(editions)
+  expect diary.next_number(editions) == 2
+  for _ in 0..2 {
+    diary.begin_mortgage_night(editions)
+    diary.go_by_bark(editions)
+  }
+
+  expect diary.listed(editions).size == 2 and diary.next_number(editions) == 1
+}
+
+test "a night that was left isn't given back if its dream is in the journal, from any try" {
+  editions = first_edition()
+  var diary = Diary(editions)
+  diary.go_by_bark(editions)
+  if each(false, true) { diary.begin(editions, fresh_night(editions, 1)) }
+  diary.begin_mortgage_night(editions)
+  expect diary.next_number(editions) == 2
+
+  diary.begin(editions, fresh_night(editions, 2))
+  diary.begin_mortgage_night(editions)
+  expect diary.next_number(editions) == 2
+}
+
+test "the last own night's dream is remembered through a numbered night" {
+  editions = first_edition()
+  var diary = Diary(editions)
+  expect diary.last_own_dream is none
+  diary.begin_mortgage_night(editions)
+  diary.begin(editions, fresh_night(editions, 2))
+  expect diary.last_own_dream == "comet"
+}
+
+test "an own night keeps its edition of the words" {
+  after = with_a_quarrelsome_bark(first_edition())
+  var diary = Diary(after)
+  diary.begin_mortgage_night(after)
+  diary.go_by_bark(after)
+  expect diary.listed(after) == ["bank bark dark comet"]
 }

@@ -5,17 +5,36 @@ import ./dealing { NightNumber }
 import ./editions { Edition }
 import ./lexicon { Lexicon, Link }
 import ./night { Jolt, Night, Plan }
+import ./own { Length, OwnNight }
 import ./routes { place_at }
 
 pub type Move = step(Link) | back | count_sheep
 pub Move is Json
 
-// The nights that were saved with no edition were all played in the first.
+// What a player chose for an own night, besides its word.
+pub data Choices is Json { category: Text? = none, length: Length }
+
+// The nights that were saved with no edition were all played in the first. An own night has no
+// number, so its `number` is that of the numbered night that the player last left.
 pub data Record is Json {
   number: NightNumber,
   edition: Edition = 1,
   plan: Plan,
   moves: List<Move> = [],
+  own: Choices? = none,
+}
+
+// Which night it is, however often it's tried.
+pub type Title = numbered(NightNumber) | own(OwnNight)
+
+pub fn Record.title(self) -> Title {
+  chosen = @own else return :numbered(@number)
+  :own(OwnNight {
+    edition: @edition,
+    plan: @plan,
+    category: chosen.category,
+    length: chosen.length,
+  })
 }
 
 pub type Event =
@@ -30,7 +49,7 @@ const minutes_for_sheep = 10
 const minutes_for_jolt = 25
 
 pub type Game {
-  pub readonly number: NightNumber,
+  pub readonly title: Title,
   pub readonly night: Night,
   pub readonly latest: Event = :began,
   pub readonly jolts: List<Jolt> = [],
@@ -46,28 +65,28 @@ pub type Game {
     :let_go(_) | :counted_sheep => true
   }
   claim every jolt in @jolts { @night.mind.worries.has(jolt.word) }
-  claim every method { @number == old @number and @night.follows(old @night) }
+  claim every method { @title == old @title and @night.follows(old @night) }
   // Nothing changes a night that has been won.
   claim every method {
     if (old @night).is_asleep() { identical(self, old self) }
   }
 
-pub fn Game.new(lexicon: Frozen<Lexicon>, number: NightNumber, plan: Plan) -> Game {
-  claim result.number == number and identical(result.night, Night(lexicon, plan))
+pub fn Game.new(lexicon: Frozen<Lexicon>, title: Title, plan: Plan) -> Game {
+  claim result.title == title and identical(result.night, Night(lexicon, plan))
   claim result.latest is :began and result.sheep == 0 and result.minutes_awake == 0
 
-  Game { number, night: Night(lexicon, plan) }
+  Game { title, night: Night(lexicon, plan) }
 }
 
 pub fn replay(lexicon: Frozen<Lexicon>, record: Record) -> Game {
-  claim identical(some(result), Game(lexicon, record.number, record.plan).after_all(record.moves))
-  claim result.number == record.number and result.night.follows(Night(lexicon, record.plan))
+  claim identical(some(result), Game(lexicon, record.title(), record.plan).after_all(record.moves))
+  claim result.title == record.title() and result.night.follows(Night(lexicon, record.plan))
 
-  var game = Game(lexicon, record.number, record.plan)
+  var game = Game(lexicon, record.title(), record.plan)
   for at, move in record.moves {
     invariant identical(
       some(game),
-      Game(lexicon, record.number, record.plan).after_all(record.moves[..at]),
+      Game(lexicon, record.title(), record.plan).after_all(record.moves[..at]),
     )
 
     game = game.after(move)

@@ -5,7 +5,7 @@ import ./game { Game }
 import ./pictures { picture_of }
 import ./state
 import ./telling { tell }
-import ./wording { loud }
+import ./wording { loud, night_name }
 
 pub view Journal(on.close) {
   live dreams = state.dreams()
@@ -30,7 +30,7 @@ view Entry(game: Game) {
       </span>
       <span>
         <strong>{loud(game.night.words().join(" → "))}</strong>
-        <small>"Night {game.number}, asleep at {game.clock()}"</small>
+        <small>"{night_name(game.title)}, asleep at {game.clock()}"</small>
       </span>
     </button>
     if @is_open {

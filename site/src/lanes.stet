@@ -22,11 +22,10 @@ view Lane(kind: Kind) {
   live is_resting = state.night.place().arrived_by == kind
   live words = all_thoughts(state.night, kind)
   live wanted = wanted_among(@words, state.night, state.hint)
-  live shown = if @shows_all {
-    @words.sorted()
-  } else {
-    some_thoughts(@words, @wanted, state.played.number)
-  }
+
+  // An own night offers the same words to everyone, whichever numbered night they left for it.
+  live seed = if state.played.title is :numbered(number) { number } else { 0 }
+  live shown = if @shows_all { @words.sorted() } else { some_thoughts(@words, @wanted, @seed) }
 
   <section class="lane {kind.name}" class.resting={@is_resting} aria-label={instruction(kind)}>
     <h3><Icon name={icon_of(kind)}/>{instruction(kind)}</h3>

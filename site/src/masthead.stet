@@ -4,6 +4,7 @@ import widgets/dialog
 import ./help { Help }
 import ./journal { Journal }
 import ./state
+import ./wording { night_name }
 
 pub view Masthead() {
   var shows_help = false
@@ -11,7 +12,7 @@ pub view Masthead() {
 
   <header class="masthead">
     <h1>"Drifting Off to Sleep"</h1>
-    <p class="night-number">"Night {state.played.number}"</p>
+    <p class="night-number">{night_name(state.played.title)}</p>
     <nav aria-label="Game">
       <button class="ghost" aria-label="How to play" on.click={@shows_help = true}>
         <Icon name={icons.circle_question_mark}/><span class="wide-only">"How to play"</span>
@@ -35,7 +36,7 @@ pub view Masthead() {
 action ask_for_fresh_night() {
   skip if running
 
-  leaving = state.played.number
+  leaving = state.played.title
   is_over = state.outlook is :asleep | :cut_off
   if not is_over and not state.night.chain.is_empty() {
     if not await dialog.confirm(

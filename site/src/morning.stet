@@ -8,7 +8,7 @@ import ./lexicon { Link }
 import ./night { Night }
 import ./state
 import ./telling { tell }
-import ./wording { loud }
+import ./wording { loud, night_name }
 
 pub view Asleep() {
   live game = state.played
@@ -21,7 +21,7 @@ pub view Asleep() {
       <div class="row">
         <button on.click={copy_dream(@game)}><Icon name={icons.copy_icon}/>"Copy the dream"</button>
         <button on.click={state.begin_same_night()}>"Try this night again"</button>
-        <button class="primary" on.click={state.begin_fresh_night(state.played.number)}>
+        <button class="primary" on.click={state.begin_fresh_night(state.played.title)}>
           "Start a fresh night"
         </button>
       </div>
@@ -51,7 +51,8 @@ fn verdict(night: Night, best: [Link]) -> Text {
 action copy_dream(game: Game) {
   skip if running
 
-  text = "Drifting Off to Sleep, night {game.number}: asleep at {game.clock()}.\n{tell(game.night)}"
+  name = if game.title is :numbered(number) { "night {number}" } else { night_name(game.title) }
+  text = "Drifting Off to Sleep, {name}: asleep at {game.clock()}.\n{tell(game.night)}"
   if await Clipboard.write(text) {
     toasts.show("The dream is copied.", kind: :success)
   } else {

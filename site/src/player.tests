@@ -10,3 +10,10 @@ pub fn drift_to(tab: BrowserTab, words: Str) {
 
 // The words of the chain, as the page shows them.
 pub fn chain(tab: BrowserTab) -> Text { tab.texts(css(".trail .word:not(.goal)")).join(" ") }
+
+// Makes tonight the mortgage night, as this release saves it. It has to be read like this for good.
+pub fn store_mortgage_night(tab: BrowserTab, left: Int = 1) {
+  plan = `"plan":{"nag":"mortgage","earlier":["lie","roof"],"dream":"comet"}`
+  own = `"own":{"category":"money","length":"ordinary"}`
+  tab.store(:unsent, "nights", `{"tonight":{"number":` + "{left},{plan},{own}" + `}}`)
+}

@@ -43,13 +43,13 @@ pub proof fn saving_a_move_makes_it(
   now: Record,
   move: Move,
 ) {
-  require now.number == was.number and now.plan == was.plan and now.moves == was.moves + [move]
-  claim if Game.new(lexicon, was.number, was.plan) returns _ {
+  require now.title() == was.title() and now.plan == was.plan and now.moves == was.moves + [move]
+  claim if Game.new(lexicon, was.title(), was.plan) returns _ {
     identical(replay(lexicon, now), replay(lexicon, was).after(move))
   }
 
   // So a move from a tab that's behind can't undo a dream.
-  claim if Game.new(lexicon, was.number, was.plan) returns _ {
+  claim if Game.new(lexicon, was.title(), was.plan) returns _ {
     if replay(lexicon, was).night.is_asleep() {
       identical(replay(lexicon, now), replay(lexicon, was))
     }

@@ -8,7 +8,7 @@ pub view Outdated() {
     <p>
       "This night was begun in a newer version of the game. Reload the page to carry on with it, or leave it for a fresh night. Your dreams are kept either way."
     </p>
-    <button on.click={state.begin_fresh_night(state.played.number)}>"Start a fresh night"</button>
+    <button on.click={state.begin_fresh_night(state.played.title)}>"Start a fresh night"</button>
   </main>
 }
 

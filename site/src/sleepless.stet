@@ -10,7 +10,7 @@ pub view Sleepless() {
       <p>"Your worries have cut off every route to {loud(state.night.dream)}. {reason()}"</p>
     </div>
     <div class="row">
-      <button class="primary" on.click={state.begin_fresh_night(state.played.number)}>
+      <button class="primary" on.click={state.begin_fresh_night(state.played.title)}>
         "Start a fresh night"
       </button>
       <button on.click={state.begin_same_night()}>"Try this night again"</button>

@@ -1,9 +1,9 @@
 // What the page knows. Only the moves are stored, and everything else follows from them.
 import storage
-import ./dealing { NightNumber, best_route }
+import ./dealing { best_route }
 import ./diary { Diary, fresh_night, game_of }
 import ./editions { english_editions }
-import ./game { Game, Move, Record }
+import ./game { Game, Move, Record, Title }
 import ./lexicon { Link }
 import ./night { Night }
 
@@ -25,10 +25,11 @@ pub live is_unreadable = @diary.is_unreadable or (@diary.found is none and @was_
 // A newer page began tonight, with words that this one doesn't have.
 pub live is_outdated = not @editions.has(@edition)
 
-// These are tonight's words. A dream in the journal may have others.
-pub live words = @editions.lexicon(@edition)
 pub live played = game_of(@editions, @diary.value.tonight)
 pub live night = @played.night
+
+// These are tonight's words, with any that the player brought. Another night may have others.
+pub live words = @night.mind.lexicon
 pub live outlook = @night.outlook()
 
 pub live hint = if @played.latest is :counted_sheep and @outlook is :drifting(route) {
@@ -37,7 +38,7 @@ pub live hint = if @played.latest is :counted_sheep and @outlook is :drifting(ro
   none
 }
 
-pub live moves_made = (@diary.value.tonight.number, @diary.value.tonight.moves.size)
+pub live moves_made = (@played.title, @diary.value.tonight.moves.size)
 
 // The shortest route that there was before any jolts. It's for a night that has been won.
 pub fn best_at_bedtime() -> List<Link> {
@@ -52,18 +53,17 @@ pub fn play(move: Move) {
   @diary.change(it => it.play(known, move))
 }
 
-pub fn begin_fresh_night(leaving: NightNumber) {
-  // The count can only run out if the saved text was changed by hand.
-  number = leaving.checked_add(1) else 1
-  begin(leaving, fresh_night(@editions, number))
+pub fn begin_fresh_night(leaving: Title) {
+  known = copy @editions
+  begin(leaving, it => fresh_night(known, it.next_number(known)))
 }
 
 pub fn begin_same_night() {
-  begin(@played.number, Record { ..@diary.value.tonight, moves: [] })
+  begin(@played.title, it => Record { ..it.tonight, moves: [] })
 }
 
 // If another tab has left that night already, the one that it's playing now isn't thrown away.
-fn begin(leaving: NightNumber, record: Record) {
+fn begin(leaving: Title, next: pure fn(Diary) -> Record) {
   known = copy @editions
-  @diary.change(it => if it.tonight.number == leaving { it.begin(known, record) })
+  @diary.change(it => if it.tonight.title() == leaving { it.begin(known, next(it)) })
 }

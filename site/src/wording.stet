@@ -1,8 +1,16 @@
 // How the page puts links and mistakes into words.
 import ./entry { Problem }
+import ./game { Title }
 import ./lexicon { Kind, Lexicon }
 
 pub fn loud(word: Str) -> Text { word.upper_ascii() }
+
+pub fn night_name(title: Title) -> Text {
+  match title {
+    :numbered(number) => "Night {number}"
+    :own(_) => "Your own night"
+  }
+}
 
 pub table instruction(kind: Kind) -> Str {
   :letter   => "Change a letter"
