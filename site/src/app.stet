@@ -6,10 +6,11 @@ import ./morning { Asleep }
 import ./saving { Outdated, UnreadableWarning }
 import ./state
 import ./thinking { Thinking }
+import ./wishing { WishForm }
 import ./worries { Worries }
 
 // The page saves only to make a move or to begin a night, and the diary's claims cover those.
-claim never uses Storage.set except [state.play, state.begin_fresh_night, state.begin_same_night]
+claim never uses Storage.set except [state.play, state.begin_fresh_night, state.begin_same_night, state.begin_own_night]
 
 view Page() {
   <div class="page dark" id="top">
@@ -30,4 +31,5 @@ view Tonight() {
       <Thinking/>
     </main>
   }
+  if wishing.is_wishing { <WishForm/> }
 }

@@ -1,9 +1,10 @@
 // The title, and the buttons that are there all night.
 import icons { Icon }
-import widgets/dialog
 import ./help { Help }
 import ./journal { Journal }
+import ./leaving { may_leave_tonight }
 import ./state
+import ./wishing { ask_for_own_night }
 import ./wording { night_name }
 
 pub view Masthead() {
@@ -19,6 +20,9 @@ pub view Masthead() {
       </button>
       <button class="ghost" aria-label="Dream journal" on.click={@shows_journal = true}>
         <Icon name={icons.book_open}/><span class="wide-only">"Dream journal"</span>
+      </button>
+      <button class="ghost" aria-label="Your own night" on.click={ask_for_own_night()}>
+        <Icon name={icons.pencil_line}/><span class="wide-only">"Your own night"</span>
       </button>
       <button
         class="ghost"
@@ -37,17 +41,5 @@ action ask_for_fresh_night() {
   skip if running
 
   leaving = state.played.title
-  is_over = state.outlook is :asleep | :cut_off
-  if not is_over and not state.night.chain.is_empty() {
-    if not await dialog.confirm(
-      "Give up on tonight?",
-      detail: "Your chain will be forgotten.",
-      accept: "Give up",
-      decline: "Keep drifting",
-    ) {
-      return
-    }
-  }
-
-  state.begin_fresh_night(leaving)
+  if await may_leave_tonight() { state.begin_fresh_night(leaving) }
 }

@@ -8,6 +8,7 @@ import ./lexicon { Link }
 import ./night { Night }
 import ./state
 import ./telling { tell }
+import ./wishing { ask_for_own_night }
 import ./wording { loud, night_name }
 
 pub view Asleep() {
@@ -21,6 +22,7 @@ pub view Asleep() {
       <div class="row">
         <button on.click={copy_dream(@game)}><Icon name={icons.copy_icon}/>"Copy the dream"</button>
         <button on.click={state.begin_same_night()}>"Try this night again"</button>
+        <button on.click={ask_for_own_night()}>"Your own night"</button>
         <button class="primary" on.click={state.begin_fresh_night(state.played.title)}>
           "Start a fresh night"
         </button>

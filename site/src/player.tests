@@ -17,3 +17,19 @@ pub fn store_mortgage_night(tab: BrowserTab, left: Int = 1) {
   own = `"own":{"category":"money","length":"ordinary"}`
   tab.store(:unsent, "nights", `{"tonight":{"number":` + "{left},{plan},{own}" + `}}`)
 }
+
+// Fills in the form for an own night, and sends it.
+pub fn wish_for(tab: BrowserTab, worry: Str, category: Str = "", is_long: Bool = false) {
+  if tab.count(css(".wish")) == 0 { tab.click(css("nav [aria-label='Your own night']")) }
+  tab.type("Your worry", worry)
+  if not category.is_empty() { tab.type("Category", category) }
+  tab.click(if is_long { "Long: 6 links or more" } else { "Ordinary: 4 or 5 links" })
+  tab.click("Begin the night")
+}
+
+pub fn follow_the_sheep(tab: BrowserTab) {
+  while tab.is_visible("Count a sheep") {
+    tab.click("Count a sheep")
+    tab.click(css(".hinted"))
+  }
+}

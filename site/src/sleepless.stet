@@ -1,5 +1,6 @@
 // What the player is told when no route to the dream is left.
 import ./state
+import ./wishing { ask_for_own_night }
 import ./wording { listed, loud }
 
 pub view Sleepless() {
@@ -14,6 +15,7 @@ pub view Sleepless() {
         "Start a fresh night"
       </button>
       <button on.click={state.begin_same_night()}>"Try this night again"</button>
+      <button on.click={ask_for_own_night()}>"Your own night"</button>
     </div>
   </div>
 }

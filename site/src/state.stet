@@ -5,7 +5,9 @@ import ./diary { Diary, fresh_night, game_of }
 import ./editions { english_editions }
 import ./game { Game, Move, Record, Title }
 import ./lexicon { Link }
+import ./making { Wish, make_night }
 import ./night { Night }
+import ./own { OwnNight }
 
 live editions = english_editions()
 
@@ -30,6 +32,7 @@ pub live night = @played.night
 
 // These are tonight's words, with any that the player brought. Another night may have others.
 pub live words = @night.mind.lexicon
+pub live newest_words = @editions.current
 pub live outlook = @night.outlook()
 
 pub live hint = if @played.latest is :counted_sheep and @outlook is :drifting(route) {
@@ -55,15 +58,28 @@ pub fn play(move: Move) {
 
 pub fn begin_fresh_night(leaving: Title) {
   known = copy @editions
-  begin(leaving, it => fresh_night(known, it.next_number(known)))
+  _ = begin(leaving, it => fresh_night(known, it.next_number(known)))
 }
 
 pub fn begin_same_night() {
-  begin(@played.title, it => Record { ..it.tonight, moves: [] })
+  _ = begin(@played.title, it => Record { ..it.tonight, moves: [] })
 }
 
-// If another tab has left that night already, the one that it's playing now isn't thrown away.
-fn begin(leaving: Title, next: pure fn(Diary) -> Record) {
+pub fn make_own_night(wish: Wish) -> OwnNight? {
+  make_night(@editions, wish, @diary.value.last_own_dream, Random.below(1_000_000))
+}
+
+pub fn begin_own_night(leaving: Title, own: OwnNight) -> Bool {
+  begin(leaving, it => it.own_night(own))
+}
+
+// If another tab has left that night already, the one that it's playing now isn't thrown away, and
+// this returns false.
+fn begin(leaving: Title, next: pure fn(Diary) -> Record) -> Bool {
   known = copy @editions
-  @diary.change(it => if it.tonight.title() == leaving { it.begin(known, next(it)) })
+  @diary.change(it => {
+    if it.tonight.title() != leaving { return false }
+    it.begin(known, next(it))
+    true
+  })
 }

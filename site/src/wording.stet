@@ -2,6 +2,7 @@
 import ./entry { Problem }
 import ./game { Title }
 import ./lexicon { Kind, Lexicon }
+import ./own { WordProblem }
 
 pub fn loud(word: Str) -> Text { word.upper_ascii() }
 
@@ -69,6 +70,14 @@ pub fn complaint(problem: Problem, here: Str, word: Str) -> Text {
     :just_used(kind) =>
       "{loud(word)} would be two {kind.name} links running. Use another kind first."
   }
+}
+
+pub table worry_complaint(problem: WordProblem) -> Str {
+  :blank         => "A worry needs a word."
+  :several_words => "A worry has to be just one word."
+  :not_letters   => "A worry can only have the letters A to Z."
+  :too_short     => "A worry needs at least 2 letters."
+  :too_long      => "A worry can have at most 12 letters."
 }
 
 // Gives "A", "A and B" or "A, B and C".
