@@ -1,6 +1,7 @@
 import widgets/dialog
 import widgets/toasts
 import ./bedroom { Bedroom }
+import ./invitation { Invitation }
 import ./masthead { Masthead }
 import ./morning { Asleep }
 import ./saving { Outdated, UnreadableWarning }
@@ -15,6 +16,7 @@ claim never uses Storage.set except [state.play, state.begin_fresh_night, state.
 view Page() {
   <div class="page dark" id="top">
     if state.is_outdated { <Outdated/> } else { <Tonight/> }
+    <Invitation/>
     <dialog.ConfirmDialog/>
     <toasts.ToastList/>
   </div>

@@ -32,3 +32,8 @@ pub fn mortgage_night() -> OwnNight {
   plan = Plan { nag: "mortgage", earlier: ["lie", "roof"], dream: "comet" }
   OwnNight { edition: 1, plan, category: "money", length: :ordinary }
 }
+
+// A link to it, as players have sent them. Never change this: it has to open that night for good.
+pub const mortgage_fragment = "night=eyJlZGl0aW9uIjoxLCJwbGFuIjp7Im5hZyI6Im1vcnRnYWdlIiwiZWFy"
+  + "bGllciI6WyJsaWUiLCJyb29mIl0sImRyZWFtIjoiY29tZXQifSwi"
+  + "Y2F0ZWdvcnkiOiJtb25leSIsImxlbmd0aCI6Im9yZGluYXJ5In0"

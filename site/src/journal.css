@@ -8,3 +8,4 @@ section { margin: 0; padding: 0; border-bottom: 1px solid var(--line) }
 strong { display: block; font: 1.05rem var(--font-heading); letter-spacing: 0.05em }
 small { color: var(--faint) }
 .story { margin: 0.9rem 0.5rem; font: italic 1.1rem/1.5 var(--font-heading) }
+.send { margin: 0 0.5rem 0.9rem }

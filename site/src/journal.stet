@@ -2,6 +2,7 @@
 import widgets/dialog
 import ./dreamscape { Dreamscape }
 import ./game { Game }
+import ./invitation { CopyLink }
 import ./pictures { picture_of }
 import ./state
 import ./telling { tell }
@@ -36,6 +37,7 @@ view Entry(game: Game) {
     if @is_open {
       <Dreamscape game={game}/>
       <p class="story">{tell(game.night)}</p>
+      if game.title is :own(night) { <p class="send"><CopyLink night={night}/></p> }
     }
   </section>
 }

@@ -1,6 +1,7 @@
 // The title, and the buttons that are there all night.
 import icons { Icon }
 import ./help { Help }
+import ./invitation { CopyLink }
 import ./journal { Journal }
 import ./leaving { may_leave_tonight }
 import ./state
@@ -14,6 +15,7 @@ pub view Masthead() {
   <header class="masthead">
     <h1>"Drifting Off to Sleep"</h1>
     <p class="night-number">{night_name(state.played.title)}</p>
+    if state.played.title is :own(night) { <CopyLink night={night}/> }
     <nav aria-label="Game">
       <button class="ghost" aria-label="How to play" on.click={@shows_help = true}>
         <Icon name={icons.circle_question_mark}/><span class="wide-only">"How to play"</span>

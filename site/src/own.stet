@@ -21,6 +21,9 @@ pub const most_worries = 5
 // The player's word is the plan's nag. It's given a category only if it has none of its own.
 pub data OwnNight { edition: Edition, plan: Plan, category: Text? = none, length: Length }
 
+// A link holds one, and has to be read by every later release just as a saved file would.
+pub OwnNight is Json { is_saved = true }
+
 pub type WordProblem = blank | several_words | not_letters | too_short | too_long
 
 // Only A to Z are lowered, or else a sign such as the kelvin's would pass for a letter.

@@ -8,6 +8,7 @@ import ./lexicon { Link }
 import ./making { Wish, make_night }
 import ./night { Night }
 import ./own { OwnNight }
+import ./sending { Offer, offer_in }
 
 live editions = english_editions()
 
@@ -68,6 +69,8 @@ pub fn begin_same_night() {
 pub fn make_own_night(wish: Wish) -> OwnNight? {
   make_night(@editions, wish, @diary.value.last_own_dream, Random.below(1_000_000))
 }
+
+pub fn offer(fragment: Str) -> Offer { offer_in(@editions, fragment) }
 
 pub fn begin_own_night(leaving: Title, own: OwnNight) -> Bool {
   begin(leaving, it => it.own_night(own))
