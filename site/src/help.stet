@@ -35,6 +35,10 @@ pub view Help(on.close) {
     <p>
       "Stepping back is free. Counting a sheep gives you a good next word, and costs ten minutes of sleep."
     </p>
+    <p>
+      <strong>"Your own night "</strong>
+      "is made from a worry of yours: one word of 2 to 12 letters. If it’s in no category, you pick one for that night. It’s then linked to the words one letter from it too, but gains no rhymes. An Ordinary night takes 4 or 5 links at best, and a Long one 6 or more. It uses up no night’s number, and “Copy a link” lets a friend play the same night."
+    </p>
     <details>
       <summary>"All {state.words.categories.size} categories"</summary>
       <dl>

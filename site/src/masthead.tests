@@ -8,6 +8,7 @@ test "the help lists the categories, and its examples can be played" {
   tab.click("How to play")
   expect tab.has_text(css(".kinds"), "REST → GUEST")
     and tab.has_text(css(".kinds"), "GUEST → FRIEND")
+  expect tab.has_text(css(".help"), "Your own night is made from a worry of yours")
   tab.click("All 59 categories")
   expect tab.texts(css(".help dt"))[0] == "money" and tab.count(css(".help dd")) == 59
   tab.click("Back to bed")
