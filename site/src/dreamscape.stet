@@ -88,7 +88,8 @@ view Bubble(lexicon: Frozen<Lexicon>, word: Str, radius: F64) {
     } else {
       <Constellation word={word}/>
     }
-    <text class="name" y="35">{loud(word)}</text>
+    // A long name is squeezed to fit its bubble.
+    <text class="name" y="35" textLength={if word.size > 7 { 88 }} lengthAdjust="spacingAndGlyphs">{loud(word)}</text>
   </g>
 }
 

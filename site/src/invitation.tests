@@ -108,3 +108,15 @@ test "a link warns before it replaces a diary that can't be read" {
   tab.store(:unsent, "nights", "damaged")
   expect tab.has_text(css(".invitation"), "Your saved dreams couldn’t be read")
 }
+
+test "a double click on a link's button doesn't give up a chain unasked" {
+  set_time_limit(120s)
+  (width, height) = each((1280, 800), (340, 600))
+  friend = one_step_into_night_2()
+  friend.resize(width, height)
+  friend.visit("/#{mortgage_fragment}")
+  box = friend.bounding_box(css(".invitation"))
+  expect 0.0 <= box.x and box.x + box.width <= F64(width)
+  friend.double_click("Play this night")
+  expect chain(friend) == "LEAK LEAD" and friend.is_visible("Give up")
+}

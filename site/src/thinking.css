@@ -15,6 +15,7 @@
 
 .current { font-size: clamp(2.4rem, 4.6vw, 4rem); white-space: nowrap; line-height: 1; letter-spacing: 0.12em; text-align: center; text-shadow: 0 0 2rem #8f8cf5 }
 .current.nag { color: var(--worry); text-shadow: none }
+.current.nag.long { font-size: clamp(1.8rem, 3vw, 2.8rem); white-space: normal }
 .current span { display: inline-block; animation: surface 0.6s backwards }
 .current .letter { color: var(--tone) }
 .note { margin-bottom: auto; color: var(--faint); font-size: 1.05rem; text-align: center }

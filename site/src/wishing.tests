@@ -1,5 +1,8 @@
-import test_tabs { BrowserTab, css, open_tab }
+import test_tabs { BrowserTab, css, open_tab, wait }
+import ./night { Plan }
+import ./own { OwnNight }
 import ./player { chain, drift_to, follow_the_sheep, wish_for }
+import ./sending { fragment_for }
 
 with test_tabs
 
@@ -28,17 +31,19 @@ test "a night is made from EXAM, won by the sheep, and has another dream when it
   expect chain(tab) == "EXAM" and tab.texts(css(".goal")) != dream
 }
 
-test "a worry with few dreams never has the same one twice running" {
+test "a worry with just two dreams never has the same one twice running" {
   set_time_limit(120s)
   tab = open_tab("/")
   var dreams = List<Text>()
   for _ in 0..8 {
-    wish_for(tab, "rent", is_long: true)
+    wish_for(tab, "test", is_long: true)
     dream = tab.texts(css(".goal"))[0]
-    expect chain(tab) == "RENT" and dreams.last() != dream
+    expect chain(tab) == "TEST" and dreams.last() != dream
     dreams.push(dream)
     tab.click("Fresh night")
   }
+
+  expect Set.of(dreams).size == 2
 }
 
 test "a Long night from COCONUT is won in just the links that it opens with" {
@@ -139,4 +144,46 @@ test "an own night doesn't throw away one that another tab began while it was as
   tab.click("Give up")
   expect chain(tab) == "COCONUT PALM" and tab.value("Your worry") == "exam"
   expect tab.has_text(css(".toast"), "Another tab has just begun a different night.")
+}
+
+fn is_inside(tab: BrowserTab, inner: Str, outer: Str) -> Bool {
+  frame = tab.bounding_box(css(outer))
+  boxes = tab.bounding_boxes(css(inner))
+  not boxes.is_empty()
+    and boxes.all(box => frame.x <= box.x and box.x + box.width <= frame.x + frame.width)
+}
+
+test "the longest worry fits the screen in the form, in play, in its dream and in the journal" {
+  set_time_limit(120s)
+  (worry, width) = each(("presentation", 340), ("wwwwwwwwwwww", 340), ("presentation", 920))
+  tab = open_tab("/")
+  tab.resize(width, 600)
+  wish_for(tab, worry)
+  expect is_inside(tab, ".wish", "html") and not tab.overflows_horizontally(css(".wish"))
+
+  wish_for(tab, worry, category: "work")
+  expect not tab.overflows_horizontally(css("html")) and is_inside(tab, ".current span", ".mind")
+  expect is_inside(tab, ".worries li:first-child strong", ".worries li:first-child")
+
+  // The earlier worries are given here, so that it's the player's own that FORM is too near.
+  plan = Plan { nag: worry, earlier: ["lie", "roof"], dream: "lotus" }
+  tab.visit("/#{fragment_for(OwnNight { edition: 1, plan, category: "work", length: :ordinary })}")
+  expect is_inside(tab, ".invitation strong", ".invitation")
+  tab.click("Play this night")
+  drift_to(tab, "firm form")
+  wait(1s)
+  expect tab.texts(css(".cause")) == [worry.upper_ascii()]
+  expect is_inside(tab, ".connection strong", ".jolt")
+    and not tab.overflows_horizontally(css("html"))
+
+  wish_for(tab, worry, category: "work")
+  follow_the_sheep(tab)
+  wait(5s)
+  expect is_inside(tab, ".nag .name", ".nag .bubble")
+    and not tab.overflows_horizontally(css("html"))
+
+  tab.click("Dream journal")
+  tab.click(css(".entry"))
+  expect is_inside(tab, ".entry strong", ".entry")
+    and not tab.overflows_horizontally(css(".journal"))
 }

@@ -19,6 +19,8 @@ li { display: flex; align-items: center; gap: 0.5rem; margin: 0; padding: 0.3rem
 li.stirred { background: rgb(255 148 136 / 0.14) }
 strong { font: 500 clamp(1rem, 1.6vw, 1.25rem)/1.2 var(--font-heading); letter-spacing: 0.08em }
 li strong { display: block; white-space: nowrap; color: var(--worry) }
+li.long { grid-column: span 2 }
+.long strong { white-space: normal; overflow-wrap: anywhere }
 small { display: block; color: var(--faint); font-size: 0.78rem; line-height: 1.2 }
 
 .scribble { flex: none; width: clamp(2rem, 3.6vw, 3rem); overflow: visible; animation: fret 5s ease-in-out infinite alternate }
@@ -68,5 +70,6 @@ li:nth-child(even) .scribble { animation-duration: 3.7s; animation-direction: al
   li strong { font-size: 0.9rem; letter-spacing: 0.04em }
   .scribble { width: 1.5rem }
   .jolt { padding-inline: 0.6rem }
+  .connection.long { flex-direction: column; gap: 0.3rem }
   .wire { padding-inline: 0.2rem }
 }

@@ -10,7 +10,7 @@ pub view Worries() {
     <h2 id="worries-title">"Worries to steer clear of"</h2>
     <ul>
       for i, worry in state.night.mind.worries key i {
-        <li class.stirred={is_stirred(worry)}>
+        <li class.stirred={is_stirred(worry)} class.long={worry.size > 6}>
           <Scribble seed={i}/>
           <div>
             <strong>{loud(worry)}</strong>
@@ -60,7 +60,7 @@ pub view JoltCard(jolt: Jolt) {
 }
 
 view Connection(word: Str, cause: Cause) {
-  <p class="connection">
+  <p class="connection" class.long={cause.worry.size > 8}>
     if cause.kinds.is_empty() {
       <strong class="cause">{loud(word)}</strong>
       <span class="wire">" is already a worry"</span>
