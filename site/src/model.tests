@@ -24,6 +24,7 @@ pub data Model {
   dream: Text,
   worries: List<Text>,
   note: Text,
+  is_own: Bool = false,
   chain: List<Link> = [],
   stirred: List<Text> = [],
   connections: List<Text> = [],
@@ -156,7 +157,7 @@ pub fn Model.screen(self) -> Screen {
     screen.note = ["{@note} There’s no calm way on from here, so step back."]
   } else {
     screen.is_lost = true
-    screen.clock = "6:00"
+    if not @is_own { screen.clock = "6:00" }
   }
 
   screen

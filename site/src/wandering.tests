@@ -3,9 +3,12 @@ import random
 import test_tabs { BrowserTab, css, open_tab }
 import ./lexicon { Kind, Lexicon, Link, english }
 import ./model { Model, Screen }
-import ./player { drift_to }
+import ./player { drift_to, wish_for }
 
 with test_tabs
+
+const rhymes: Str = embed "words/rhymes.txt"
+const categories: Str = embed "words/categories.txt"
 
 // Random play has to come upon each of these, or it would pass without having checked them.
 type Sight =
@@ -145,4 +148,28 @@ test "in random play, the page says just what a plain model does" {
   tab.click("Dream journal")
   expect tab.texts(css(".entry strong")) == dreams
   expect unseen == []
+}
+
+test "in random play of an own night, the page says what the model does with the word in its lists" {
+  set_time_limit(180s)
+  tab = open_tab("/")
+  var rng = random.new(2), jolts = 0
+  for (word, category) in [("kids", "people"), ("health", "ailments"), ("bot", "the body")] {
+    wish_for(tab, word, category: category, is_long: word == "kids")
+    if tab.is_visible("Give up") { tab.click("Give up") }
+    lists = categories.replace("\n{category}: ", "\n{category}: {word} ")
+    var model = model_at_bedtime(tab, Frozen.of(Lexicon.parse(rhymes, lists)))
+    expect model.nag == word
+    model.is_own = true
+    for _ in 0..25 {
+      make_a_move(tab, edit model, edit rng)
+      screen = model.screen()
+      expect read_screen(tab) == screen
+      if model.is_won() or screen.is_lost { break }
+    }
+
+    jolts += model.jolts
+  }
+
+  expect jolts > 0
 }
