@@ -11,7 +11,12 @@ import ./wishing { WishForm }
 import ./worries { Worries }
 
 // The page saves only to make a move or to begin a night, and the diary's claims cover those.
-claim never uses Storage.set except [state.play, state.begin_fresh_night, state.begin_same_night, state.begin_own_night]
+claim never uses Storage.set except [
+  state.play,
+  state.begin_fresh_night,
+  state.begin_same_night,
+  state.begin_own_night,
+]
 
 view Page() {
   <div class="page dark" id="top">

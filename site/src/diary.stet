@@ -34,6 +34,13 @@ pub fn fresh_night(editions: Editions, number: NightNumber) -> Record {
 // The number of a fresh night. An own night gives back the one that was left for it, unless the
 // journal has that one's dream.
 pub fn Diary.next_number(self, editions: Editions) -> NightNumber {
+  spec has_its_dream = any night in @won(editions) { night.title() == :numbered(@tonight.number) }
+  claim if @tonight.own is not none and not has_its_dream {
+    result == @tonight.number
+  } else {
+    result == @tonight.number + 1 or @tonight.number == Int.max_value()
+  }
+
   left = @tonight.number
   is_done_with = @tonight.own is none
     or @dreamed.any(night => night.own is none and night.number == left and is_won(editions, night))
@@ -43,11 +50,23 @@ pub fn Diary.next_number(self, editions: Editions) -> NightNumber {
 }
 
 pub fn Diary.own_night(self, night: OwnNight) -> Record {
+  claim result.title() == :own(night) and result.moves.is_empty()
+  claim result.number == @tonight.number
+
   own = Choices { category: night.category, length: night.length }
   Record { number: @tonight.number, edition: night.edition, plan: night.plan, own }
 }
 
 pub fn game_of(editions: Editions, record: Record) -> Game {
+  claim if record.title() is :own(night) and record.moves.is_empty() {
+    identical(result.night, night.at_bedtime(editions))
+  }
+
+  // Only a night that brought a word has anything but its edition's words.
+  claim if record.own?.category is none {
+    identical(result.night.mind.lexicon, editions.lexicon(record.edition))
+  }
+
   replay(words_for(editions.lexicon(record.edition), record.plan.nag, record.own?.category), record)
 }
 
@@ -103,6 +122,8 @@ pub fn Diary.play(edit self, editions: Editions, move: Move) {
 
 pub fn Diary.begin(edit self, editions: Editions, record: Record) {
   claim @tonight == record
+  claim @last_own_dream
+    == (if record.own is none { old @last_own_dream } else { record.plan.dream })
 
   // The journal loses no dream and repeats none.
   claim if not is_won(editions, record) { @won(editions) == (old self).won(editions) }

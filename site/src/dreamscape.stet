@@ -89,7 +89,9 @@ view Bubble(lexicon: Frozen<Lexicon>, word: Str, radius: F64) {
       <Constellation word={word}/>
     }
     // A long name is squeezed to fit its bubble.
-    <text class="name" y="35" textLength={if word.size > 7 { 88 }} lengthAdjust="spacingAndGlyphs">{loud(word)}</text>
+    <text class="name" y="35" textLength={if word.size > 7 { 88 }} lengthAdjust="spacingAndGlyphs">
+      {loud(word)}
+    </text>
   </g>
 }
 

@@ -80,6 +80,7 @@ pub fn Game.new(lexicon: Frozen<Lexicon>, title: Title, plan: Plan) -> Game {
 
 pub fn replay(lexicon: Frozen<Lexicon>, record: Record) -> Game {
   claim identical(some(result), Game(lexicon, record.title(), record.plan).after_all(record.moves))
+  claim if record.moves.is_empty() { identical(result.night, Night(lexicon, record.plan)) }
   claim result.title == record.title() and result.night.follows(Night(lexicon, record.plan))
 
   var game = Game(lexicon, record.title(), record.plan)

@@ -16,6 +16,12 @@ const tries_per_dream = 20
 
 // The seed only orders the dreams, so asking again never changes whether there's a night.
 pub fn make_night(editions: Editions, wish: Wish, last_dream: Text?, seed: Int) -> OwnNight? {
+  claim if result is some(night) {
+    night.flaw(editions) is none
+      and night.edition == editions.newest()
+      and wish == Wish { word: night.plan.nag, category: night.category, length: night.length }
+  }
+
   plan = try propose(words_for(editions.current, wish.word, wish.category), wish, last_dream, seed)
   night = OwnNight {
     edition: editions.newest(),

@@ -1,5 +1,4 @@
 import ./editions { english_editions }
-import ./lexicon { Link }
 import ./model { Model }
 
 // Checks a night against the ticket's words, by the plain model and not by `flaw`.

@@ -30,6 +30,8 @@ pub type WordProblem = blank | several_words | not_letters | too_short | too_lon
 pub fn tidy_worry(typed: Str) -> Text { unicode.trim(typed).lower_ascii() }
 
 pub fn problem_with_worry(word: Str) -> WordProblem? {
+  claim (result is none) == (2 <= word.size <= 12 and every it in word.bytes { 'a' <= it <= 'z' })
+
   if word.is_empty() { return :blank }
   if word.has(' ') { return :several_words }
   if not word.bytes.all(letter => letter is 'a'..='z') { return :not_letters }

@@ -1,9 +1,11 @@
 // What a player can count on, in the brief's own terms. These don't use the helpers that the rules
 // are written with, so a slip in one of those would show here.
 import ./dealing { best_route }
+import ./editions { Editions }
 import ./game { Game, Move, Record, replay }
 import ./lexicon { Kind, Lexicon, Link }
 import ./night { Jolt, Night }
+import ./own { OwnNight }
 import ./routes { Mind, Place, place_after }
 import ./search { leads_to }
 
@@ -197,5 +199,39 @@ pub proof fn a_won_night_had_a_route_at_bedtime(lexicon: Frozen<Lexicon>, record
   spec night = replay(lexicon, record).night
   claim if night.is_asleep() {
     best_route(Night(lexicon, record.plan)) is some(best) and best.size <= night.chain.size
+  }
+}
+
+// Every own night that's made or opened has no flaw. These say what that means at bedtime, and
+// `game_of` claims that the page is given that same night to show.
+pub proof fn an_own_night_can_be_won_at_its_length(own: OwnNight, editions: Editions) {
+  require own.flaw(editions) is none
+
+  spec night = own.at_bedtime(editions)
+  claim night.start.word == own.plan.nag
+    and night.dream == own.plan.dream
+    and night.chain.is_empty()
+  claim if own.flaw(editions) returns _ {
+    any route: List<Link> {
+      leads_to(night.mind, night.start, route, night.dream)
+        and (own.length == :long or route.size <= 5)
+    }
+  }
+
+  claim every route: List<Link> {
+    if own.flaw(editions) returns _ and leads_to(night.mind, night.start, route, night.dream) {
+      route.size >= (if own.length == :long { 6 } else { 4 })
+    }
+  }
+}
+
+pub proof fn an_own_night_keeps_its_earlier_worries_clear(own: OwnNight, editions: Editions) {
+  require own.flaw(editions) is none
+
+  spec night = own.at_bedtime(editions)
+  claim night.mind.worries == [own.plan.nag] + own.plan.earlier and 2 <= own.plan.earlier.size <= 5
+  claim every worry in own.plan.earlier {
+    not is_within_a_link(night, worry, own.plan.nag)
+      and not is_within_a_link(night, worry, night.dream)
   }
 }

@@ -17,6 +17,8 @@ pub type Offer =
 pub fn fragment_for(night: OwnNight) -> Text { marker + codec.base64_url(json.encode(night)) }
 
 pub fn offer_in(editions: Editions, fragment: Str) -> Offer {
+  claim if result is :night(night) { night.flaw(editions) is none }
+
   // A link may have been cut off anywhere, even in its marker.
   is_link =
     fragment.starts_with(marker) or (not fragment.is_empty() and marker.starts_with(fragment))
@@ -28,4 +30,11 @@ pub fn offer_in(editions: Editions, fragment: Str) -> Offer {
 fn night_in(fragment: Str) -> OwnNight? {
   bytes = try codec.from_base64_exact(try fragment.strip_prefix(marker), codec.base64_url_safe)
   json.try_decode<OwnNight>(try bytes.utf8())
+}
+
+// A link gives the very night that it was copied from, on any page that has that night's words.
+pub proof fn a_link_opens_its_own_night(night: OwnNight, sender: Editions, friend: Editions) {
+  require night.flaw(sender) is none and (identical(friend, sender) or friend.extends(sender))
+  claim offer_in(friend, fragment_for(night)) == :night(night)
+  claim identical(night.at_bedtime(friend), night.at_bedtime(sender))
 }

@@ -65,7 +65,13 @@ view CurrentWord() {
     none
   }
 
-  <h2 class="current" class.nag={state.night.chain.is_empty()} class.long={@word.size > 7} aria-label={@word} key={@word}>
+  <h2
+    class="current"
+    class.nag={state.night.chain.is_empty()}
+    class.long={@word.size > 7}
+    aria-label={@word}
+    key={@word}
+  >
     for i, letter in loud(@word).bytes key i {
       <span class.letter={@changed == i} style.animation-delay="{i * 50}ms">"{Char(letter)}"</span>
     }
