@@ -76,3 +76,14 @@ test "giving up on an own night doesn't throw away the numbered one that it gave
   other.click("Give up")
   expect tab.is_visible("Night 1") and chain(tab) == "RENT TENT"
 }
+
+test "a saved own night that could never have been made is still shown, and can be left" {
+  (nag, category) = each(("çà", "money"), ("", "money"), ("rent", "money"), ("kids", "nowhere"))
+  tab = open_tab("/")
+  plan = `"plan":{"nag":"` + nag + `","earlier":[],"dream":"comet"}`
+  own = `"own":{"category":"` + category + `","length":"long"}`
+  tab.store(:unsent, "nights", `{"tonight":{"number":3,` + "{plan},{own}" + `}}`)
+  expect tab.texts(css(".night-number")) == ["Your own night"] and tab.is_visible("Next word")
+  tab.click("Fresh night")
+  expect tab.is_visible("Night 3") and chain(tab) == "BOSS"
+}
