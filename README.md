@@ -3,7 +3,8 @@
 A word game for bedtime. The sleeper can't stop thinking about RENT, and you lead their mind away to
 the night's dream word. Type each next word, or pick one that drifts by. You can change a letter,
 find a rhyme, or name something in the same category. When you get there, the whole chain is drawn
-as a dream, and kept in a journal in your browser.
+as a dream, and kept in a journal in your browser. You can also make a night from a worry of your own,
+and send it to a friend.
 
 It's a page of HTML and SVG, written in Stet. Stet's pages are experimental, and this one has only
 been tried in Chromium. It needs Node 22.15 or later to build.
@@ -69,13 +70,18 @@ And these are its other rules.
 - If it finds no such night, it says so and changes nothing. That may happen only for Long, and for at
   most half of the words that have a category. Either answer takes about two seconds at most.
 - Two own nights running with one word and length have different dreams, unless only one can be found.
+  The last own night's dream is tried last, whatever its word, and even after numbered nights.
 - Every rule of play applies, and it says "Your own night" wherever a number would be. Beginning one
   asks before giving up a chain.
 - It uses up no number. A fresh night after it is the numbered night that was last left, from its start,
   or the next if that night's dream is in the journal.
 - A link has the night and none of the sender's moves. It shows the worry and the dream, and begins the
   night only if it's accepted. It's refused with a reason if it can't be read, needs newer words, or has
-  a night that breaks the rules on the word, nearness or length.
+  a night that breaks the rules on the word, nearness or length. Its two to five earlier worries have
+  to be different words that are known. They and its dream needn't be ones that the game would pick,
+  so those lists can change without breaking a link.
+- The night is in the link after its "#", so the worry isn't sent to the site. An own night in the
+  journal still has its "Copy a link".
 
 ## A question for the owner
 
@@ -122,6 +128,19 @@ These hold for any table of links between words.
 - A move is saved exactly when the page has that night's edition, and then plays out the same on any
   newer page.
 
+**An own night**
+
+- A worry is accepted exactly when, once it's trimmed and lowered, it's 2 to 12 letters from A to Z.
+- A night that's made or opened from a link can be won, and its shortest route at bedtime has its
+  length. It has two to five earlier worries, none within one link of the word or the dream. These rules
+  are checked on every call, and it's the check that's proved. That a night is found is only tested.
+- A night that's made has the word, the category and the length that were asked for.
+- A night that brought no word is played with just its edition's words, whatever other nights brought.
+- The link to a night that keeps the rules opens that very night, with the same words, on this page and
+  on one with later editions. That a later release's code reads it the same is only tested.
+- Beginning an own night keeps the number that was last left. A fresh night after it has that number,
+  or the next if the journal has that night's dream.
+
 ### Where the proofs stop
 
 - They're about values. No claim says what a view draws, or that state.stet hands it the right value.
@@ -140,24 +159,35 @@ These hold for any table of links between words.
   diary as the first release saved it.
 - That a night stays the same from one release to the next. Nights 1 to 53 and five much later ones are
   written out in full, and the page itself deals eight of them.
-- All that the page shows. One test plays 12 nights at random, and after every move compares the page
-  with a plain model: the chain, each link's name, the worries, each connection of a jolt, the words
-  that it shook off, the links still to go, the clock, and whether the night is lost or won. It fails
-  unless it has met a win, a loss, a dead end and several kinds of jolt. The dream's picture and story
-  are read back for a few fixed chains.
+- That a word which is brought gets the right links. For six words, the whole table is compared with
+  the one that adding the word to the lists would give.
+- That an own night is found, with a dream and worries from the game's lists, and not the last one's
+  dream. The tests try a sample. By hand, there was an Ordinary night for all 1,136 words that have a
+  category, for every other known word in every category, and for 108,708 pairs of a new word and a
+  category. 94 of the 1,136 had no Long night. No test times the answer. The slowest of ten in Chromium
+  took 0.1 s, or 0.3 s with the processor slowed four times.
+- That a link stays readable. One is written out in a test, and the compiler checks its type as it does
+  a saved one. A link that's cut off anywhere after its "#" is refused.
+- All that the page shows. One test plays 12 nights at random, and another three own nights, and after
+  every move compares the page with a plain model: the chain, each link's name, the worries, each
+  connection of a jolt, the words that it shook off, the links still to go, the clock, and whether the
+  night is lost or won. The first fails unless it has met a win, a loss, a dead end and several kinds of
+  jolt. The dream's picture and story are read back for a few fixed chains.
 - Saving. A night is stored as its moves and replayed through the rules. Tests cover a reload, two
   tabs, full storage, and saved text that's damaged or forged. If that text can't be read at all, the
   page says so before the player goes on without it. The text is kept, but the page can't restore it.
 - That a tab which is behind can't throw away a later night by leaving its own.
 - That the diary is kept where it outlasts a crash, and that an earlier release's diary is carried over
   and left as it was. No test kills a browser. That was tried by hand, in Chromium.
-- That nights take at least four links, for the first 52, and that the game and the dream fit a phone.
+- That nights take at least four links, for the first 52, and that the game and the dream fit a phone,
+  even with a worry of 12 letters.
 
 ## Changing the words
 
 An edit to rhymes.txt or categories.txt could turn a step of someone's saved dream into a jolt. So it
 has to be a new edition, and the tests fail until it is. site/src/editions.stet says how to make one.
 There's only one edition so far. The page reads them all as it opens, so gather edits into few.
+Links name their edition, so none can ever be dropped.
 
 ## Where things are
 
@@ -167,12 +197,13 @@ There's only one edition so far. The page reads them all as it opens, so gather 
 | routes, night, search | The rules, and the search for a route |
 | promises | The main rules again, as claims in the brief's own terms |
 | stories, dealing | How a night is made |
+| own, making, maze, sending | An own night's rules, the quick search that finds one, and its link |
 | game, entry, thoughts | Replaying a night, reading a typed word, and choosing words to offer |
 | wording, telling, pictures, layout | What's said and drawn, as plain functions |
 | diary, state, saving | The saved value, what follows from it, and what's said if it can't be used |
 | model.tests, wandering.tests | A plain model of a night, and the random play that's compared with it |
 | app, and the rest | The views, each beside its style sheet |
 
-The page uses Stet's look, icons, dialogs and toasts. It leaves out widgets/combobox, since completing
-a word as it's typed would give the answer away, and extra/zoomable, since a dream is laid out again to
-fit a phone and has no fine detail.
+The page uses Stet's look, icons, dialogs and toasts. It leaves out widgets/combobox, since completing a
+word as it's typed would give the answer away and a plain select does for the 59 categories, and
+extra/zoomable, since a dream is laid out again to fit a phone and has no fine detail.
