@@ -17,6 +17,8 @@ been tried in Chromium. It needs Node 22.15 or later to build.
 ## The rules
 
 - Each step needs a link, and names it. The same kind of link is never used twice running.
+- A step can't go straight back to the word that's just before the current one in the chain, by any
+  kind of link.
 - A step to within one link of a worry is a jolt, and that word becomes a worry too. The page shows
   every worry that caused the jolt, and how each is connected to the word.
 - If the worries cut off every route, the page says so and offers a fresh night.
@@ -49,6 +51,32 @@ The owner settled these.
   this one. What's won in it after that, in a tab left open or after a rollback, isn't added.
 - A dream that was won must stay in the journal, whatever rules change later. Editions cover only the
   words, so whoever changes a rule of play has to keep the old one for the nights that were played by it.
+- Every lost night runs on to dawn, with the clock at 6:00, and that includes own nights.
+
+### No bouncing straight back
+
+These must always hold, in numbered nights and own nights alike:
+
+- A step straight back to the word before is refused with its reason, and changes nothing. That reason
+  comes before the one about two links of a kind. The nagging thought counts too, so going straight
+  back to it isn't a jolt.
+- That word is the only one that the lanes lose. They don't offer it, or count it among their "more".
+
+It goes by the chain as it stands, after "Step back" or a jolt too. A word that was let go of isn't
+barred, and nor is coming back by a longer way round. Hints, "3 links away", a lost night and an own
+night's length all go by routes that don't bounce.
+
+Earlier releases allowed bouncing. A night still allows it just where barring it would break another
+rule on this page:
+
+- A dream that was already won stays as it was played, bounces and all.
+- A night that was left unfinished in an earlier release is finished by the old rule if it has already
+  bounced, or if it would otherwise be lost. Any other takes the new rule at once.
+- A night that can't be won without a bounce allows them, and so does an own night that needs one to
+  have its length. That keeps every old link opening, and every number's night the same. The game makes
+  no new own night like that.
+
+"Try this night again" takes the new rule, except in that last kind of night.
 
 ### Your own night
 
@@ -82,12 +110,6 @@ And these are its other rules.
   so those lists can change without breaking a link.
 - The night is in the link after its "#", so the worry isn't sent to the site. An own night in the
   journal still has its "Copy a link".
-
-## A question for the owner
-
-- **Should a lost night run on to dawn?** A numbered one always has, with the clock at 6:00. The ticket
-  for own nights has the clock say 11:28 once the mortgage night is lost, so an own night stops at the
-  jolt that lost it. One line of bedroom.stet would make the two alike, either way.
 
 ## What's proved
 
