@@ -13,8 +13,7 @@ table Mood  | description: Str                     | eyelids: F64 {
 
 live mood: Mood = match state.outlook {
   :asleep => :asleep
-  // An own night's clock stops at the jolt that lost it, and doesn't run on to dawn.
-  :cut_off => if state.played.title is :own(_) { :jolted } else { :sleepless }
+  :cut_off => :sleepless
   _ if state.played.latest is :jolted(_) => :jolted
   :drifting(route) => mood_at(route.size)
   :dead_end => :wakeful

@@ -24,7 +24,6 @@ pub data Model {
   dream: Text,
   worries: List<Text>,
   note: Text,
-  is_own: Bool = false,
   chain: List<Link> = [],
   stirred: List<Text> = [],
   connections: List<Text> = [],
@@ -157,7 +156,7 @@ pub fn Model.screen(self) -> Screen {
     screen.note = ["{@note} There’s no calm way on from here, so step back."]
   } else {
     screen.is_lost = true
-    if not @is_own { screen.clock = "6:00" }
+    screen.clock = "6:00"
   }
 
   screen

@@ -40,7 +40,9 @@ test "a word that was brought jolts like any worry, and its night can be tried a
   expect tab.texts(css(".connection")) == ["RENT shares the category “money” with MORTGAGE"]
   expect tab.texts(css(".aftermath"))
     == ["Now RENT is a worry too, and it shook CENT off the chain."]
-  expect tab.is_visible("No sleep tonight") and tab.texts(css(".clock")) == ["11:28"]
+  expect tab.is_visible("No sleep tonight") and tab.texts(css(".clock")) == ["6:00"]
+  expect tab.attribute(css(".bedroom"), "aria-label")
+    == "The sleeper is still up at dawn. The clock says 6:00."
 
   tab.click("Try this night again")
   expect tab.texts(css(".night-number")) == ["Your own night"]
