@@ -34,7 +34,7 @@ pub fn Night.new(lexicon: Frozen<Lexicon>, plan: Plan) -> Night {
   claim result.start == Place { word: plan.nag } and result.dream == plan.dream
   claim result.chain.is_empty() and result.mind.worries == [plan.nag] + plan.earlier
 
-  mind = Mind { lexicon, worries: [plan.nag] + plan.earlier }
+  mind = Mind { lexicon, worries: [plan.nag] + plan.earlier, may_bounce: true }
   Night { start: Place { word: plan.nag }, dream: plan.dream, mind, chain: [] }
 }
 

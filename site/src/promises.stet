@@ -191,7 +191,7 @@ pub proof fn a_hint_leads_one_link_nearer(game: Game, route: List<Link>) {
 proof fn joins(mind: Mind, start: Place, first: Link, rest: [Link], goal: Str) {
   require mind.is_calm_step(start, first) and rest.size < Size.max_items()
   claim leads_to(mind, start, [first] + rest, goal)
-    == leads_to(mind, place_after(first), rest, goal)
+    == leads_to(mind, place_after(start.word, first), rest, goal)
 }
 
 // The morning's verdict always has a route to show, and the player's own was never shorter.

@@ -1,23 +1,34 @@
 // Which steps the sleeper can take without waking.
 import ./lexicon { Kind, Lexicon, Link }
 
-// Where the sleeper's mind is. At the start of a night it hasn't arrived by any link.
-pub data Place { word: Text, arrived_by: Kind? = none }
+// Where the sleeper's mind is. At the start of a night it hasn't come from a word or by a link.
+pub data Place { word: Text, arrived_by: Kind? = none, came_from: Text? = none }
 
-pub fn place_after(link: Link) -> Place { Place { word: link.to, arrived_by: link.kind } }
+pub fn place_after(from: Str, link: Link) -> Place {
+  Place { word: link.to, arrived_by: link.kind, came_from: from }
+}
 
 // Where a route has got to after this many of its steps.
 pub fn place_at(start: Place, route: [Link], steps: Int) -> Place {
-  if steps == 0 { start } else { place_after(route[steps - 1]) }
+  if steps == 0 { return start }
+  place_after(if steps == 1 { start.word } else { route[steps - 2].to }, route[steps - 1])
 }
 
 pub fn end_of(start: Place, route: [Link]) -> Place { place_at(start, route, route.size) }
 
-pub data Mind { lexicon: Frozen<Lexicon>, worries: List<Text> }
+// To bounce is to step straight back to the word before, which the first releases allowed.
+pub data Mind { lexicon: Frozen<Lexicon>, worries: List<Text>, may_bounce: Bool = false }
 
-// A step needs a real link, and of another kind than the last.
+pub fn Mind.bars(self, from: Place, word: Str) -> Bool {
+  not @may_bounce and from.came_from == word
+}
+
+// A step needs a real link, of another kind than the last, to a word that isn't barred.
 pub fn Mind.allows(self, from: Place, link: Link) -> Bool {
-  link.to != from.word and from.arrived_by != link.kind and @lexicon.links_from(from.word).has(link)
+  link.to != from.word
+    and from.arrived_by != link.kind
+    and not @bars(from, link.to)
+    and @lexicon.links_from(from.word).has(link)
 }
 
 pub fn Mind.is_near(self, worry: Str, word: Str) -> Bool {
