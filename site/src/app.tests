@@ -62,7 +62,7 @@ test "the night is still there after a reload, and is the same in another tab" {
 
 test "the game goes on when nothing can be saved, or what was saved is damaged" {
   tab = open_tab("/")
-  tab.store(:unsent, "nights", `{"tonight":{"number":0`)
+  tab.store(:unsent, "bedtimes", `{"tonight":{"number":0`)
   tab.reload()
   tab.set_storage_full(true)
   drift_to(tab, "tent camp")
@@ -73,7 +73,11 @@ test "a saved chain that breaks the rules isn't believed" {
   tab = open_tab("/")
   plan = `{"nag":"rent","earlier":[],"dream":"comet"}`
   moves = `[{"step":{"to":"tent","kind":"rhyme"}},{"step":{"to":"comet","kind":"category"}}]`
-  tab.store(:unsent, "nights", `{"tonight":{"number":1,"plan":` + plan + `,"moves":` + moves + `}}`)
+  tab.store(
+    :unsent,
+    "bedtimes",
+    `{"tonight":{"number":1,"plan":` + plan + `,"moves":` + moves + `}}`,
+  )
   expect chain(tab) == "RENT TENT" and tab.count(css(".dreamscape")) == 0
 }
 
@@ -153,7 +157,7 @@ test "a saved night that could never have been dealt is still shown, and can be 
   ] {
     for (edition, shown) in [("1", heading), ("99", "Tonight has newer words")] {
       record = `{"number":1,"edition":` + edition + `,"plan":` + plan + `}`
-      tab.store(:unsent, "nights", `{"tonight":` + record + `}`)
+      tab.store(:unsent, "bedtimes", `{"tonight":` + record + `}`)
       expect tab.has_text(css("main"), shown)
       tab.click("Start a fresh night")
       expect tab.is_visible("Night 2") and chain(tab) == "LEAK"

@@ -41,13 +41,13 @@ test "an own night has the same link before, during and after it, and a numbered
 
 test "a link begins its night only if it's accepted, and only once" {
   friend = one_step_into_night_2()
-  saved = friend.stored(:unsent, "nights")
+  saved = friend.stored(:unsent, "bedtimes")
   friend.visit("/#{mortgage_fragment}")
   expect friend.texts(css(".invitation p")) == ["The worry is MORTGAGE, and the dream is COMET."]
   friend.click("Play this night")
   friend.click("Keep drifting")
   friend.click("No thanks")
-  expect chain(friend) == "LEAK LEAD" and friend.stored(:unsent, "nights") == saved
+  expect chain(friend) == "LEAK LEAD" and friend.stored(:unsent, "bedtimes") == saved
   expect friend.count(css(".invitation")) == 0 and friend.address() == "/"
 
   friend.visit("/#{mortgage_fragment}")
@@ -74,7 +74,7 @@ test "someone who's never played gets the very night that was made" {
 
 test "a link that's damaged or breaks a rule is refused with its reason, and changes nothing" {
   friend = one_step_into_night_2()
-  saved = friend.stored(:unsent, "nights")
+  saved = friend.stored(:unsent, "bedtimes")
   fair = mortgage_night()
   for (fragment, reason) in [
     (Text(mortgage_fragment[..mortgage_fragment.size / 2]), "It can’t be read."),
@@ -92,7 +92,7 @@ test "a link that's damaged or breaks a rule is refused with its reason, and cha
     expect friend.has_text(css(".invitation p"), reason)
       and not friend.is_visible("Play this night")
     friend.click("Back to bed")
-    expect chain(friend) == "LEAK LEAD" and friend.stored(:unsent, "nights") == saved
+    expect chain(friend) == "LEAK LEAD" and friend.stored(:unsent, "bedtimes") == saved
   }
 }
 
@@ -105,7 +105,7 @@ test "a link that needs newer words is still there after the reload that it asks
 test "a link warns before it replaces a diary that can't be read" {
   tab = open_tab("/#{mortgage_fragment}")
   expect not tab.has_text(css(".invitation"), "couldn’t be read")
-  tab.store(:unsent, "nights", "damaged")
+  tab.store(:unsent, "bedtimes", "damaged")
   expect tab.has_text(css(".invitation"), "Your saved dreams couldn’t be read")
 }
 

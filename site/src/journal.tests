@@ -61,7 +61,7 @@ test "a diary from the first release still has its dream, and its night in progr
 test "a tab that lacks a night's words doesn't play that night with its own" {
   tab = open_tab("/")
   plan = `{"nag":"rent","earlier":["lie","roof"],"dream":"comet"}`
-  tab.store(:unsent, "nights", `{"tonight":{"number":1,"edition":99,"plan":` + plan + `}}`)
+  tab.store(:unsent, "bedtimes", `{"tonight":{"number":1,"edition":99,"plan":` + plan + `}}`)
   expect not tab.is_visible("Next word") and tab.count(css(".thought")) == 0
   expect tab.has_text(css("main"), "Reload the page")
 
@@ -69,4 +69,27 @@ test "a tab that lacks a night's words doesn't play that night with its own" {
   tab.click("Start a fresh night")
   drift_to(tab, "lead said sand ocean")
   expect tab.is_visible("Night 2") and tab.count(css(".dreamscape")) == 1
+}
+
+// This is what the page saved while a step could go straight back. It has to be read like this for
+// good. The sleeper is jolted by going back to RENT, and later goes from CAMP to LAMP to CAMP.
+const bouncing_dream =
+  `{"number":1,"edition":1,"plan":{"nag":"rent","earlier":["lie","roof"],"dream":"comet"},"moves":[`
+    + `{"step":{"to":"tent","kind":"letter"}},{"step":{"to":"rent","kind":"rhyme"}},`
+    + `{"step":{"to":"camp","kind":"category"}},{"step":{"to":"lamp","kind":"letter"}},`
+    + `{"step":{"to":"camp","kind":"rhyme"}},{"step":{"to":"lamp","kind":"letter"}},`
+    + `{"step":{"to":"spark","kind":"category"}},{"step":{"to":"dark","kind":"rhyme"}},`
+    + `{"step":{"to":"comet","kind":"category"}}]}`
+
+test "a dream that bounced while that was allowed stays in the journal, as it was played" {
+  tab = open_tab("/")
+  diary = `{"tonight":` + bouncing_dream + `,"dreamed":[` + bouncing_dream + `]}`
+  tab.store(:unsent, "nights", diary)
+  expect tab.texts(css(".asleep dd")) == ["8", "1", "0"]
+  tab.click("Start a fresh night")
+  tab.reload()
+  tab.click("Dream journal")
+  dream = "RENT → TENT → CAMP → LAMP → CAMP → LAMP → SPARK → DARK → COMET"
+  expect tab.texts(css(".entry strong")) == [dream, dream]
+  expect tab.texts(css(".entry small")) == ["Night 1, asleep at 11:49", "Night 1, asleep at 11:49"]
 }

@@ -100,7 +100,7 @@ test "the page deals those same nights, whatever was played before" with test_ta
   plan = `{"nag":"tent","earlier":["moon"],"dream":"lamp"}`
   for line in lines[lines.size - 4..] {
     before = `{"tonight":{"number":` + "{number_of(line) - 1}" + `,"plan":` + plan + `}}`
-    tab.store(:unsent, "nights", before)
+    tab.store(:unsent, "bedtimes", before)
     tab.click("Fresh night")
     expect night_on_show(tab) == line
   }
@@ -109,7 +109,7 @@ test "the page deals those same nights, whatever was played before" with test_ta
 test "after the last night that can be counted, the first comes round again" with test_tabs {
   tab = open_tab("/")
   plan = `{"nag":"tent","earlier":[],"dream":"lamp"}`
-  tab.store(:unsent, "nights", `{"tonight":{"number":9223372036854775807,"plan":` + plan + `}}`)
+  tab.store(:unsent, "bedtimes", `{"tonight":{"number":9223372036854775807,"plan":` + plan + `}}`)
   expect tab.is_visible("Night 9223372036854775807")
   tab.click("Fresh night")
   expect night_on_show(tab) == dealt.lines()[0]

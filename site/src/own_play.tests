@@ -84,7 +84,7 @@ test "a saved own night that could never have been made is still shown, and can 
   tab = open_tab("/")
   plan = `"plan":{"nag":"` + nag + `","earlier":[],"dream":"comet"}`
   own = `"own":{"category":"` + category + `","length":"long"}`
-  tab.store(:unsent, "nights", `{"tonight":{"number":3,` + "{plan},{own}" + `}}`)
+  tab.store(:unsent, "bedtimes", `{"tonight":{"number":3,` + "{plan},{own}" + `}}`)
   expect tab.texts(css(".night-number")) == ["Your own night"] and tab.is_visible("Next word")
   tab.click("Fresh night")
   expect tab.is_visible("Night 3") and chain(tab) == "BOSS"

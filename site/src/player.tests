@@ -15,7 +15,7 @@ pub fn chain(tab: BrowserTab) -> Text { tab.texts(css(".trail .word:not(.goal)")
 pub fn store_mortgage_night(tab: BrowserTab, left: Int = 1) {
   plan = `"plan":{"nag":"mortgage","earlier":["lie","roof"],"dream":"comet"}`
   own = `"own":{"category":"money","length":"ordinary"}`
-  tab.store(:unsent, "nights", `{"tonight":{"number":` + "{left},{plan},{own}" + `}}`)
+  tab.store(:unsent, "bedtimes", `{"tonight":{"number":` + "{left},{plan},{own}" + `}}`)
 }
 
 // Fills in the form for an own night, and sends it.

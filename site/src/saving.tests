@@ -3,6 +3,11 @@ import ./player { chain, drift_to }
 
 with test_tabs
 
+// Where each release has kept the diary, oldest first.
+const places: List<(TabStorageArea, Str)> = [
+  (:local, "diary"), (:unsent, "diary"), (:unsent, "nights"), (:unsent, "bedtimes"),
+]
+
 test "a dream outlasts a browser that's killed just after it was won" {
   tab = open_tab("/")
   drift_to(tab, "cash")
@@ -16,11 +21,11 @@ test "a dream outlasts a browser that's killed just after it was won" {
 }
 
 test "an earlier release can't overwrite the diary that's kept now" {
-  area = each(TabStorageArea.local, TabStorageArea.unsent)
+  (area, key) = each(places[..3])
   tab = open_tab("/")
   drift_to(tab, "cash case space comet")
   plan = `{"nag":"leak","earlier":[],"dream":"ocean"}`
-  tab.store(area, "diary", `{"tonight":{"number":2,"plan":` + plan + `}}`)
+  tab.store(area, key, `{"tonight":{"number":2,"plan":` + plan + `}}`)
   tab.reload()
   expect tab.is_visible("Night 1") and tab.count(css(".dreamscape")) == 1
 }
@@ -33,20 +38,16 @@ fn diary_with(move: Str) -> Text {
   `{"tonight":` + tonight + `,"dreamed":[` + won_night + `]}`
 }
 
-// Where each release has kept the diary, oldest first.
-const places: List<(TabStorageArea, Str)> = [
-  (:local, "diary"), (:unsent, "diary"), (:unsent, "nights"),
-]
-
-test "the last release's diary is carried over in place of the first's, and left as it was" {
+test "a later release's diary is carried over in place of the first's, and left as it was" {
+  key = each("diary", "nights")
   tab = open_tab("/")
   tab.store(:local, "diary", "damaged")
-  tab.store(:unsent, "diary", diary_with(`{"step":{"to":"lead","kind":"letter"}}`))
+  tab.store(:unsent, key, diary_with(`{"step":{"to":"lead","kind":"letter"}}`))
   expect not tab.has_text(css("body"), "couldn’t be read")
   drift_to(tab, "said")
   tab.reload()
   expect tab.is_visible("Night 2") and chain(tab) == "LEAK LEAD SAID"
-  expect tab.stored(:unsent, "diary") == diary_with(`{"step":{"to":"lead","kind":"letter"}}`)
+  expect tab.stored(:unsent, key) == diary_with(`{"step":{"to":"lead","kind":"letter"}}`)
   tab.click("Dream journal")
   expect tab.texts(css(".entry strong")) == ["RENT → TENT"]
 }
@@ -59,7 +60,7 @@ test "the player is warned before a diary that can't be read is replaced" {
 
   drift_to(tab, "tent")
   expect not tab.has_text(css("body"), "couldn’t be read")
-  kept_as = if key == "diary" { key } else { "nights.unread" }
+  kept_as = if key == "bedtimes" { "bedtimes.unread" } else { key }
   expect tab.stored(area, kept_as) == diary_with(`"take_a_nap"`)
 }
 
@@ -92,7 +93,7 @@ test "however a night is left, no other night goes with it" {
 
   // Another tab has moved on, and this one hasn't heard yet.
   later = diary_with(`{"step":{"to":"lead","kind":"letter"}}`)
-  tab.store(:unsent, "nights", later, is_heard: false)
+  tab.store(:unsent, "bedtimes", later, is_heard: false)
   for button in buttons.split_text(", ") { tab.click(button) }
 
   expect tab.is_visible("Night 2") and chain(tab) == "LEAK LEAD"

@@ -28,7 +28,7 @@ test "a lost night can be tried again, without its new worries" {
 test "the routes can be cut off while the dream itself is clear" {
   tab = open_tab("/")
   plan = `{"nag":"wallet","earlier":["rest"],"dream":"comet"}`
-  tab.store(:unsent, "nights", `{"tonight":{"number":1,"plan":` + plan + `}}`)
+  tab.store(:unsent, "bedtimes", `{"tonight":{"number":1,"plan":` + plan + `}}`)
   expect tab.is_visible("Next word")
 
   // Every link from WALLET is to do with money, which RENT then is too.
@@ -52,7 +52,11 @@ test "a lost night names each worry that's near the dream, and is given up witho
   tab = open_tab("/")
   plan = `{"nag":"rent","earlier":["moon","lie","star"],"dream":"comet"}`
   moves = `[{"step":{"to":"tent","kind":"rhyme"}}]`
-  tab.store(:unsent, "nights", `{"tonight":{"number":1,"plan":` + plan + `,"moves":` + moves + `}}`)
+  tab.store(
+    :unsent,
+    "bedtimes",
+    `{"tonight":{"number":1,"plan":` + plan + `,"moves":` + moves + `}}`,
+  )
   expect chain(tab) == "RENT TENT"
   expect tab.has_text(
     css(".sleepless p"),

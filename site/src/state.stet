@@ -13,17 +13,21 @@ import ./sending { Offer, offer_in }
 live editions = english_editions()
 
 // The diary starts out as whatever earlier releases left, which is only ever read. It has a key of
-// its own because they'd drop its own nights if they saved it. It's in :unsent because a browser
-// that's killed can lose a minute of :local.
+// its own because they'd drop its own nights, or each night's rule on bouncing, if they saved it.
+// It's in :unsent because a browser that's killed can lose a minute of :local.
 live first_diary = storage.slot("diary", Diary(@editions))
 live second_diary = storage.slot("diary", @first_diary.value, area: :unsent)
-live diary = storage.slot("nights", @second_diary.value, area: :unsent)
+live third_diary = storage.slot("nights", @second_diary.value, area: :unsent)
+live diary = storage.slot("bedtimes", @third_diary.value, area: :unsent)
 live edition = @diary.value.tonight.edition
 
-live was_unreadable =
+live was_second_unreadable =
   @second_diary.is_unreadable or (@second_diary.found is none and @first_diary.is_unreadable)
 
-pub live is_unreadable = @diary.is_unreadable or (@diary.found is none and @was_unreadable)
+live was_third_unreadable =
+  @third_diary.is_unreadable or (@third_diary.found is none and @was_second_unreadable)
+
+pub live is_unreadable = @diary.is_unreadable or (@diary.found is none and @was_third_unreadable)
 
 // A newer page began tonight, with words that this one doesn't have.
 pub live is_outdated = not @editions.has(@edition)
