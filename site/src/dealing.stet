@@ -32,7 +32,7 @@ pub fn deal(lexicon: Frozen<Lexicon>, number: NightNumber) -> Plan uses nothing 
 
   story = stories[(number - 1) % stories.size]
   var plan = Plan { nag: story.nag, earlier: [], dream: story.dream }
-  var route = best_route(Night(lexicon, plan)) else panic("every story has a route")
+  var route = route_to_spoil(lexicon, plan) else panic("every story has a route")
   var rng = random.new(number)
   var candidates = stories.map(other => other.nag)
   rng.shuffle(edit candidates)
@@ -44,9 +44,20 @@ pub fn deal(lexicon: Frozen<Lexicon>, number: NightNumber) -> Plan uses nothing 
 
     spoiler = candidates.find_where(word => route.any(link => mind.is_near(word, link.to)))
     harder = Plan { ..plan, earlier: plan.earlier + [Text(candidates.remove(spoiler else 0))] }
-    route = best_route(Night(lexicon, harder)) else continue
+    route = route_to_spoil(lexicon, harder) else continue
     plan = harder
   }
 
   plan
+}
+
+// This route may bounce, as it could when nights were first dealt, or some of them would change.
+// But there's none unless the night can be won without bouncing.
+fn route_to_spoil(lexicon: Frozen<Lexicon>, plan: Plan) -> List<Link>? {
+  claim if result is not none { can_be_won(Night(lexicon, plan)) }
+
+  route = try best_route(Night(lexicon, plan, may_bounce: true))
+  night = Night(lexicon, plan)
+  bounces = night.mind.calm_steps(night.start, route) < route.size
+  if bounces and best_route(night) is none { none } else { route }
 }

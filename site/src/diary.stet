@@ -3,7 +3,6 @@ import json { Json }
 import ./dealing { NightNumber, can_be_won, deal, first_plan }
 import ./editions { Editions }
 import ./game { Choices, Game, Move, Record, replay }
-import ./night { Night }
 import ./own { OwnNight, words_for }
 
 // `dreamed` has the earlier nights that were won, oldest first.
@@ -19,16 +18,18 @@ pub type Diary {
 pub Diary is Json
 
 pub fn Diary.new(editions: Editions) -> Diary {
-  claim result.tonight.edition == editions.newest()
+  claim result.tonight.edition == editions.newest() and not result.tonight.may_bounce
 
-  Diary { tonight: Record { number: 1, edition: editions.newest(), plan: first_plan } }
+  tonight = Record { number: 1, edition: editions.newest(), plan: first_plan, may_bounce: false }
+  Diary { tonight }
 }
 
 pub fn fresh_night(editions: Editions, number: NightNumber) -> Record {
   claim result.number == number and result.edition == editions.newest() and result.moves.is_empty()
-  claim can_be_won(Night(editions.lexicon(result.edition), result.plan))
+  claim not result.may_bounce and can_be_won(result.at_bedtime(editions.lexicon(result.edition)))
 
-  Record { number, edition: editions.newest(), plan: deal(editions.current, number) }
+  plan = deal(editions.current, number)
+  Record { number, edition: editions.newest(), plan, may_bounce: false }
 }
 
 // The number of a fresh night. An own night gives back the one that was left for it, unless the

@@ -7,6 +7,7 @@ pub type Problem =
   | blank
   | unknown
   | same_word
+  | just_left  // It's the word before this one in the chain.
   | unlinked
   | just_used(Kind)  // It's linked, but only in the way that the last step was.
 
@@ -30,14 +31,17 @@ pub fn problem_with(night: Night, word: Str) -> Problem {
     :blank => word.is_empty()
     :unknown => not night.mind.lexicon.knows(word)
     :same_word => word == night.place().word
+    :just_left => night.mind.bars(night.place(), word)
     :unlinked => every link in links { link.to != word }
     :just_used(kind) => links.has(Link { to: word, kind })
+      and not night.mind.bars(night.place(), word)
       and (not links_to(night, word).is_empty() or night.place().arrived_by == kind)
   }
 
   here = night.place().word
   if word.is_empty() { return :blank }
   if word == here { return :same_word }
+  if night.mind.bars(night.place(), word) { return :just_left }
   if not night.mind.lexicon.knows(word) { return :unknown }
   kind = night.mind.lexicon.kinds_between(here, word).first() else return :unlinked
   :just_used(kind)

@@ -9,6 +9,6 @@ test "a typed word gives the links that can be used, or the reason why there's n
   _ = night.step(via(:category, "coin"))
   expect links_to(night, "corn") == [via(:letter, "corn")]
   expect links_to(night, "debt").is_empty()
-  expect ["", "coin", "coil", "moon", "debt"].map(word => problem_with(night, word))
-    == [:blank, :same_word, :unknown, :unlinked, :just_used(:category)]
+  expect ["", "coin", "coil", "moon", "debt", "rent"].map(word => problem_with(night, word))
+    == [:blank, :same_word, :unknown, :unlinked, :just_used(:category), :just_left]
 }

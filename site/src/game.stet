@@ -15,13 +15,15 @@ pub Move is Json
 pub data Choices is Json { category: Text? = none, length: Length }
 
 // The nights that were saved with no edition were all played in the first. An own night has no
-// number, so its `number` is that of the numbered night that the player last left.
+// number, so its `number` is that of the numbered night that the player last left. The nights
+// that were saved with no `may_bounce` were played before it was barred.
 pub data Record is Json {
   number: NightNumber,
   edition: Edition = 1,
   plan: Plan,
   moves: List<Move> = [],
   own: Choices? = none,
+  may_bounce: Bool = true,
 }
 
 // Which night it is, however often it's tried.
@@ -35,6 +37,10 @@ pub fn Record.title(self) -> Title {
     category: chosen.category,
     length: chosen.length,
   })
+}
+
+pub fn Record.at_bedtime(self, lexicon: Frozen<Lexicon>) -> Night {
+  Night(lexicon, @plan, may_bounce: @may_bounce)
 }
 
 pub type Event =
@@ -71,24 +77,21 @@ pub type Game {
     if (old @night).is_asleep() { identical(self, old self) }
   }
 
-pub fn Game.new(lexicon: Frozen<Lexicon>, title: Title, plan: Plan) -> Game {
-  claim result.title == title and identical(result.night, Night(lexicon, plan))
+pub fn Game.new(lexicon: Frozen<Lexicon>, record: Record) -> Game {
+  claim result.title == record.title() and identical(result.night, record.at_bedtime(lexicon))
   claim result.latest is :began and result.sheep == 0 and result.minutes_awake == 0
 
-  Game { title, night: Night(lexicon, plan) }
+  Game { title: record.title(), night: record.at_bedtime(lexicon) }
 }
 
 pub fn replay(lexicon: Frozen<Lexicon>, record: Record) -> Game {
-  claim identical(some(result), Game(lexicon, record.title(), record.plan).after_all(record.moves))
-  claim if record.moves.is_empty() { identical(result.night, Night(lexicon, record.plan)) }
-  claim result.title == record.title() and result.night.follows(Night(lexicon, record.plan))
+  claim identical(some(result), Game(lexicon, record).after_all(record.moves))
+  claim if record.moves.is_empty() { identical(result.night, record.at_bedtime(lexicon)) }
+  claim result.title == record.title() and result.night.follows(record.at_bedtime(lexicon))
 
-  var game = Game(lexicon, record.title(), record.plan)
+  var game = Game(lexicon, record)
   for at, move in record.moves {
-    invariant identical(
-      some(game),
-      Game(lexicon, record.title(), record.plan).after_all(record.moves[..at]),
-    )
+    invariant identical(some(game), Game(lexicon, record).after_all(record.moves[..at]))
 
     game = game.after(move)
   }

@@ -2,11 +2,14 @@ import ./helpers { toy_lexicon, via, words_of }
 
 const plan = Plan { nag: "rent", earlier: ["lamb"], dream: "moon" }
 
-fn played(moves: List<Move>) -> Game { replay(toy_lexicon(), Record { number: 1, plan, moves }) }
+fn played(moves: List<Move>) -> Game {
+  replay(toy_lexicon(), Record { number: 1, plan, moves, may_bounce: false })
+}
 
 test "a replay skips the moves that the rules refuse" {
   game = played([
     :back, :step(via(:letter, "moon")), :step(via(:rhyme, "tent")), :step(via(:rhyme, "bent")),
+    :step(via(:letter, "rent")),
   ])
   expect words_of(game.night.chain) == "tent" and game.clock() == "11:03"
   expect game.latest == :drifted("rent", via(:rhyme, "tent"))

@@ -9,6 +9,10 @@ test "the help lists the categories, and its examples can be played" {
   expect tab.has_text(css(".kinds"), "REST → GUEST")
     and tab.has_text(css(".kinds"), "GUEST → FRIEND")
   expect tab.has_text(css(".help"), "Your own night is made from a worry of yours")
+  expect tab.has_text(
+    css(".help"),
+    "You can’t go straight back to the word that you’ve just come from",
+  )
   tab.click("All 59 categories")
   expect tab.texts(css(".help dt"))[0] == "money" and tab.count(css(".help dd")) == 59
   tab.click("Back to bed")

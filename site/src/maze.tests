@@ -14,7 +14,8 @@ test "a maze's route is as long as the proved search's, and there's one just whe
     for count in 0..10 {
       var earlier = rng.sample(words.filter(word => word != nag), 1 + 2 * count)
       dream = earlier.remove(0)
-      proved_length = best_route(Night(lexicon, Plan { nag, earlier, dream }))?.size
+      proved_length =
+        best_route(Night(lexicon, Plan { nag, earlier, dream }, may_bounce: true))?.size
       expect maze.route(dream, earlier)?.size == proved_length
       lengths.add(proved_length)
     }

@@ -24,6 +24,7 @@ pub data Model {
   dream: Text,
   worries: List<Text>,
   note: Text,
+  may_bounce: Bool = false,
   chain: List<Link> = [],
   stirred: List<Text> = [],
   connections: List<Text> = [],
@@ -47,33 +48,41 @@ pub fn Model.are_near(self, word: Str, other: Str) -> Bool {
   word == other or not @kinds_linking(word, other).is_empty()
 }
 
+// The word that's just before the current one in the chain, which a step can't go to.
+pub fn Model.barred(self) -> Text? {
+  if @may_bounce { none } else { @words().reversed().get(1) }
+}
+
 // The links that can be tried from here, whether or not they jolt.
 pub fn Model.choices(self) -> List<Link> {
-  @lexicon.links_from(@here()).filter(link => link.kind != @chain.last()?.kind)
+  @lexicon.links_from(@here())
+    .filter(link => link.kind != @chain.last()?.kind and link.to != @barred())
 }
 
 pub fn Model.causes(self, word: Str) -> List<Text> {
   @worries.filter(worry => @are_near(word, worry) and not (@chain.is_empty() and worry == @nag))
 }
 
-// How few links lead on from this chain to the dream, with no jolts.
+// How few links lead on from this chain to the dream, with no jolts. It tries every step once, from
+// every word that could come before it.
 pub fn Model.links_left(self) -> Int? {
   if @is_won() { return 0 }
-  var used_up = Set<Link>()
-  for worry in @worries {
-    for to in [worry] + @lexicon.links_from(worry).map(link => link.to) {
-      for kind in Kind.all { used_up.add(Link { to, kind }) }
-    }
-  }
-
-  var ring = @choices().filter(link => @causes(link.to).is_empty()), count = 1
+  near = Set.of(@worries.flat_map(worry => [worry] + @lexicon.links_from(worry).map(it => it.to)))
+  var untried = Map<Text, List<Link>>(), count = 1
+  var ring = @choices().filter(link => @causes(link.to).is_empty()).map(link => (@here(), link))
   while not ring.is_empty() {
-    if ring.any(link => link.to == @dream) { return count }
-    var next = List<Link>()
-    for last in ring {
-      for link in @lexicon.links_from(last.to) {
-        if link.kind != last.kind and used_up.add(link) { next.push(link) }
+    if ring.any(step => step.1.to == @dream) { return count }
+    var next = List<(Text, Link)>()
+    for (from, last) in ring {
+      if not untried.has(last.to) {
+        untried[last.to] = @lexicon.links_from(last.to).filter(link => not near.has(link.to))
       }
+
+      untried[last.to].retain(link => {
+        is_allowed = link.kind != last.kind and (@may_bounce or link.to != from)
+        if is_allowed { next.push((last.to, link)) }
+        not is_allowed
+      })
     }
 
     ring = next

@@ -30,11 +30,12 @@ pub type Night {
   claim @mind.worries.has(@start.word) and @start.arrived_by is none
   claim @mind.is_calm(@start, @chain)
 
-pub fn Night.new(lexicon: Frozen<Lexicon>, plan: Plan) -> Night {
+pub fn Night.new(lexicon: Frozen<Lexicon>, plan: Plan, may_bounce: Bool = false) -> Night {
   claim result.start == Place { word: plan.nag } and result.dream == plan.dream
   claim result.chain.is_empty() and result.mind.worries == [plan.nag] + plan.earlier
+  claim result.mind.may_bounce == may_bounce
 
-  mind = Mind { lexicon, worries: [plan.nag] + plan.earlier, may_bounce: true }
+  mind = Mind { lexicon, worries: [plan.nag] + plan.earlier, may_bounce }
   Night { start: Place { word: plan.nag }, dream: plan.dream, mind, chain: [] }
 }
 
@@ -50,6 +51,7 @@ pub spec fn Night.follows(self, earlier: Night) -> Bool {
   @start == earlier.start
     and @dream == earlier.dream
     and identical(@mind.lexicon, earlier.mind.lexicon)
+    and @mind.may_bounce == earlier.mind.may_bounce
     and every worry in earlier.mind.worries { @mind.worries.has(worry) }
 }
 
@@ -79,7 +81,7 @@ pub fn Night.step(edit self, link: Link) -> Outcome {
   }
 
   claim @start == before.start and @dream == before.dream
-  claim identical(@mind.lexicon, before.mind.lexicon)
+  claim identical(@mind.lexicon, before.mind.lexicon) and @mind.may_bounce == before.mind.may_bounce
 
   if @is_asleep() or not @mind.allows(@place(), link) { return :refused }
 

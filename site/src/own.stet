@@ -51,7 +51,7 @@ pub fn words_for(lexicon: Frozen<Lexicon>, word: Str, category: Text?) -> Frozen
 }
 
 pub fn OwnNight.at_bedtime(self, editions: Editions) -> Night {
-  Night(words_for(editions.lexicon(@edition), @plan.nag, @category), @plan)
+  Night(words_for(editions.lexicon(@edition), @plan.nag, @category), @plan, may_bounce: true)
 }
 
 pub type Flaw =

@@ -33,6 +33,7 @@ pub proof fn chain_keeps_clear_of_worries(night: Night, i: Int, worry: Text, kin
 pub proof fn cut_off_is_final(now: Night, later: Night) {
   require later.start == now.start and later.dream == now.dream
   require identical(later.mind.lexicon, now.mind.lexicon)
+  require later.mind.may_bounce == now.mind.may_bounce
   require every worry in now.mind.worries { later.mind.worries.has(worry) }
   claim if now.outlook() is :cut_off { not later.is_asleep() }
 }
@@ -46,12 +47,13 @@ pub proof fn saving_a_move_makes_it(
   move: Move,
 ) {
   require now.title() == was.title() and now.plan == was.plan and now.moves == was.moves + [move]
-  claim if Game.new(lexicon, was.title(), was.plan) returns _ {
+  require now.may_bounce == was.may_bounce
+  claim if Game.new(lexicon, was) returns _ {
     identical(replay(lexicon, now), replay(lexicon, was).after(move))
   }
 
   // So a move from a tab that's behind can't undo a dream.
-  claim if Game.new(lexicon, was.title(), was.plan) returns _ {
+  claim if Game.new(lexicon, was) returns _ {
     if replay(lexicon, was).night.is_asleep() {
       identical(replay(lexicon, now), replay(lexicon, was))
     }
@@ -62,10 +64,19 @@ spec fn last_word(night: Night) -> Text {
   if night.chain.last() is some(link) { link.to } else { night.start.word }
 }
 
+spec fn word_before(night: Night) -> Text? {
+  match night.chain.size {
+    0 => none
+    1 => night.start.word
+    else => night.chain[night.chain.size - 2].to
+  }
+}
+
 spec fn can_be_tried(night: Night, link: Link) -> Bool {
   here = last_word(night)
   here != night.dream
     and link.to != here
+    and (night.mind.may_bounce or word_before(night) != link.to)
     and night.chain.last()?.kind != link.kind
     and night.mind.lexicon.links_from(here).has(link)
 }
@@ -198,7 +209,7 @@ proof fn joins(mind: Mind, start: Place, first: Link, rest: [Link], goal: Str) {
 pub proof fn a_won_night_had_a_route_at_bedtime(lexicon: Frozen<Lexicon>, record: Record) {
   spec night = replay(lexicon, record).night
   claim if night.is_asleep() {
-    best_route(Night(lexicon, record.plan)) is some(best) and best.size <= night.chain.size
+    best_route(record.at_bedtime(lexicon)) is some(best) and best.size <= night.chain.size
   }
 }
 

@@ -6,7 +6,6 @@ import ./editions { english_editions }
 import ./game { Game, Move, Record, Title }
 import ./lexicon { Link }
 import ./making { Wish, make_night }
-import ./night { Night }
 import ./own { OwnNight }
 import ./sending { Offer, offer_in }
 
@@ -50,8 +49,7 @@ pub live moves_made = (@played.title, @diary.value.tonight.moves.size)
 
 // The shortest route that there was before any jolts. It's for a night that has been won.
 pub fn best_at_bedtime() -> List<Link> {
-  best_route(Night(@words, @diary.value.tonight.plan))
-    else panic("a night that was won has a route")
+  best_route(@diary.value.tonight.at_bedtime(@words)) else panic("a night that was won has a route")
 }
 
 pub fn dreams() -> List<Game> { @diary.value.dreams(@editions) }

@@ -63,6 +63,8 @@ fn pick_a_word(tab: BrowserTab, edit model: Model, edit rng: random.Rng) {
   shown = tab.texts(css(".lane.{kind.name} .thought span")).map(word => word.lower_ascii())
   possible = model.choices().filter(link => link.kind == kind).map(link => link.to)
   expect shown.size == min(possible.size, 6) and shown.all(word => possible.has(word))
+  more = if possible.size > 6 { "{possible.size - 6} more" } else { "" }
+  expect tab.texts(css(".lane.{kind.name} .more")).join("") == more
   to = rng.choice(shown) else return
   tab.click("{to} by {kind.name}")
   model.step(Link { to, kind })
@@ -73,6 +75,13 @@ fn type_a_refused_word(tab: BrowserTab, model: Model, edit rng: random.Rng) {
   refused = words.filter(word => not model.choices().any(link => link.to == word))
   drift_to(tab, rng.choice(refused) else "zzz")
   expect tab.texts(css("#refusal")) != [""]
+}
+
+fn try_to_bounce(tab: BrowserTab, model: Model) {
+  word = model.barred() else return
+  drift_to(tab, word)
+  expect tab.texts(css("#refusal"))
+    == ["You’ve just come from {word.upper_ascii()}. Step back if you want to return to it."]
 }
 
 fn follow_a_sheep(tab: BrowserTab, edit model: Model) {
@@ -95,6 +104,7 @@ fn make_a_move(tab: BrowserTab, edit model: Model, edit rng: random.Rng) {
 
   // A step onto a worry, or one that loses the night, would seldom come up by chance.
   rare = traps.filter(link => model.worries.has(link.to) or model.are_near(link.to, model.dream))
+  try_to_bounce(tab, model)
   match rng.below(20) {
     0 => tab.reload()
     1 => type_a_refused_word(tab, model, edit rng)
@@ -160,6 +170,7 @@ test "in random play of an own night, the page says what the model does with the
     lists = categories.replace("\n{category}: ", "\n{category}: {word} ")
     var model = model_at_bedtime(tab, Frozen.of(Lexicon.parse(rhymes, lists)))
     expect model.nag == word
+    model.may_bounce = true
     for _ in 0..25 {
       make_a_move(tab, edit model, edit rng)
       screen = model.screen()
