@@ -2,7 +2,7 @@
 import icons { Drawing, Icon }
 import ./lexicon { Kind, Link }
 import ./state
-import ./thoughts { all_thoughts, handful, some_thoughts, wanted_among }
+import ./thoughts { all_thoughts, handful, linked_words, some_thoughts, wanted_among }
 import ./wording { instruction, loud }
 
 pub table icon_of(kind: Kind) -> Drawing {
@@ -25,7 +25,11 @@ view Lane(kind: Kind) {
 
   // An own night offers the same words to everyone, whichever numbered night they left for it.
   live seed = if state.played.title is :numbered(number) { number } else { 0 }
-  live shown = if @shows_all { @words.sorted() } else { some_thoughts(@words, @wanted, @seed) }
+  live shown = if @shows_all {
+    @words.sorted()
+  } else {
+    some_thoughts(linked_words(state.night, kind), @words, @wanted, @seed)
+  }
 
   <section class="lane {kind.name}" class.resting={@is_resting} aria-label={instruction(kind)}>
     <h3><Icon name={icon_of(kind)}/>{instruction(kind)}</h3>
