@@ -112,7 +112,7 @@ test "in random play, a word jolts exactly when it's within one link of a worry 
   lexicon = english()
   tab = open_tab("/")
   var rng = random.new(7), jolts = 0
-  for _ in 0..7 {
+  for _ in 0..9 {
     worries_at_bedtime = tab.count(css(".worries strong"))
     for _ in 0..40 { check_a_random_step(tab, lexicon, edit rng) }
 

@@ -1,6 +1,7 @@
 // A step can't go straight back to the word before.
 import test_tabs { BrowserTab, css, open_tab }
-import ./player { chain, drift_to }
+import ./helpers { bill_fragment }
+import ./player { chain, drift_to, follow_the_sheep, wish_for }
 
 with test_tabs
 
@@ -70,4 +71,44 @@ test "after a jolt, it's the word before the one that the player fell back to" {
   drift_to(tab, "tent camp lamp light fight")
   expect chain(tab) == "RENT TENT CAMP LAMP" and clock(tab) == "11:37"
   expect_barred(tab, "camp")
+}
+
+test "an own night bars the word before too, even if that leaves a lane empty" {
+  tab = open_tab("/")
+  wish_for(tab, "mango")
+  drift_to(tab, "tango")
+  expect tab.texts(css(".lane.rhyme p")) == ["Nothing comes to mind."]
+  expect_barred(tab, "mango")
+  expect chain(tab) == "MANGO TANGO" and clock(tab) == "11:03"
+}
+
+test "an old link that needs a bounce still opens, and its night can be won on every try" {
+  tab = open_tab("/#{bill_fragment}")
+  tab.click("Play this night")
+  for _ in 0..2 {
+    expect tab.texts(css(".trail span")) == ["BILL", "6 links away", "ISLAND"]
+    tab.reload()
+    follow_the_sheep(tab)
+    expect tab.texts(css(".vision .name")).join(" ") == "BILL BANK BACK PALM BALM PALM ISLAND"
+    expect tab.texts(css(".verdict")) == ["There was no shorter way."]
+    tab.click("Try this night again")
+  }
+
+  tab.click("Fresh night")
+  drift_to(tab, "tent")
+  expect_barred(tab, "rent")
+}
+
+test "any other old link takes the new rule, and its sheep find a way without bouncing" {
+  // Under the old rule, they went by HAWK, PARROT, CARROT and PARROT.
+  fragment = "night=eyJlZGl0aW9uIjoxLCJwbGFuIjp7Im5hZyI6ImNoYWxrIiwiZWFybGllciI6WyJjb3VnaCIs"
+    + "Im1vdmUiXSwiZHJlYW0iOiJoYW1tb2NrIn0sImxlbmd0aCI6Im9yZGluYXJ5In0"
+  tab = open_tab("/#{fragment}")
+  tab.click("Play this night")
+  drift_to(tab, "hawk parrot carrot")
+  expect_barred(tab, "parrot")
+  for _ in 0..3 { tab.click("Step back") }
+
+  follow_the_sheep(tab)
+  expect tab.texts(css(".vision .name")).join(" ") == "CHALK HAWK QUAIL PALE PALM HAMMOCK"
 }

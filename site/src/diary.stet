@@ -50,17 +50,19 @@ pub fn Diary.next_number(self, editions: Editions) -> NightNumber {
   if is_done_with { left.checked_add(1) else 1 } else { left }
 }
 
-pub fn Diary.own_night(self, night: OwnNight) -> Record {
+pub fn Diary.own_night(self, editions: Editions, night: OwnNight) -> Record {
   claim result.title() == :own(night) and result.moves.is_empty()
-  claim result.number == @tonight.number
+  claim result.number == @tonight.number and result.may_bounce == night.needs_bounces(editions)
 
   own = Choices { category: night.category, length: night.length }
-  Record { number: @tonight.number, edition: night.edition, plan: night.plan, own }
+  may_bounce = night.needs_bounces(editions)
+  Record { number: @tonight.number, edition: night.edition, plan: night.plan, own, may_bounce }
 }
 
 pub fn game_of(editions: Editions, record: Record) -> Game {
   claim if record.title() is :own(night) and record.moves.is_empty() {
-    identical(result.night, night.at_bedtime(editions))
+    record.may_bounce != night.needs_bounces(editions)
+      or identical(result.night, night.at_bedtime(editions))
   }
 
   // Only a night that brought a word has anything but its edition's words.

@@ -63,7 +63,7 @@ test "a tab that was left open over a new edition shows no dream that's then los
 }
 
 fn Diary.begin_mortgage_night(edit self, editions: Editions) {
-  @begin(editions, @own_night(mortgage_night()))
+  @begin(editions, @own_night(editions, mortgage_night()))
 }
 
 test "own nights use up no number, even when they're won" {

@@ -37,3 +37,9 @@ pub fn mortgage_night() -> OwnNight {
 pub const mortgage_fragment = "night=eyJlZGl0aW9uIjoxLCJwbGFuIjp7Im5hZyI6Im1vcnRnYWdlIiwiZWFy"
   + "bGllciI6WyJsaWUiLCJyb29mIl0sImRyZWFtIjoiY29tZXQifSwi"
   + "Y2F0ZWdvcnkiOiJtb25leSIsImxlbmd0aCI6Im9yZGluYXJ5In0"
+
+// A Long night that was made while a route could bounce, and that can't be won without one.
+// Never change this: it has to open that night for good.
+pub const bill_fragment = "night=eyJlZGl0aW9uIjoxLCJwbGFuIjp7Im5hZyI6ImJpbGwiLCJlYXJsaWVyIjpb"
+  + "ImphaWwiLCJ0ZXh0IiwiZ3JpZWYiLCJkYXRlIiwidmV0Il0sImRy"
+  + "ZWFtIjoiaXNsYW5kIn0sImxlbmd0aCI6ImxvbmcifQ"

@@ -18,6 +18,7 @@ const tries_per_dream = 20
 pub fn make_night(editions: Editions, wish: Wish, last_dream: Text?, seed: Int) -> OwnNight? {
   claim if result is some(night) {
     night.flaw(editions) is none
+      and not night.needs_bounces(editions)
       and night.edition == editions.newest()
       and wish == Wish { word: night.plan.nag, category: night.category, length: night.length }
   }
@@ -30,7 +31,10 @@ pub fn make_night(editions: Editions, wish: Wish, last_dream: Text?, seed: Int) 
     length: wish.length,
   }
 
-  if night.flaw(editions) is not none { panic("a night that's found keeps the rules") }
+  if night.flaw(editions) is not none or night.needs_bounces(editions) {
+    panic("a night that's found keeps the rules")
+  }
+
   night
 }
 

@@ -9,7 +9,7 @@ fn expect_as_wished(editions: Editions, wish: Wish, night: OwnNight) {
   expect 2 <= earlier.size <= 5 and Set.of(earlier).size == earlier.size
 
   lexicon = words_for(editions.current, nag, night.category)
-  model = Model { lexicon, nag, dream, worries: [nag] + earlier, note: "", may_bounce: true }
+  model = Model { lexicon, nag, dream, worries: [nag] + earlier, note: "" }
   for worry in earlier {
     expect earlier_worries().has(worry)
     expect not model.are_near(worry, nag) and not model.are_near(worry, dream)

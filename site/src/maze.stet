@@ -31,32 +31,46 @@ fn number_of(numbers: Map<Text, Int>, word: Str) -> Int {
   numbers.get(word) else panic("a maze is only asked about words that are known")
 }
 
+// A route that has come to an exit, and can't leave it for the word that it `came_from`.
+data Visit { exit: Int, came_from: Int, earlier: Int? = none }
+
 // The words of a shortest route to the dream, last first, when there are these earlier worries.
 pub fn Maze.route(self, dream: Str, earlier: [Text]) -> List<Text>? {
   goal = number_of(@numbers, dream)
   var is_closed = List.filled(@words.size, false)
   for worry in earlier { @mark_around(number_of(@numbers, worry), edit is_closed) }
 
-  var came_by: List<Int?> = List.filled(@exits.size, none)
-  var ring = List.filled_by(kinds, kind => @start * kinds + kind)
-  while not ring.is_empty() {
-    var next = List<Int>()
-    for exit in ring {
-      for word in @exits[exit] {
-        if is_closed[word] { continue }
-        if word == goal { return [Text(dream)] + @words_before(exit, came_by) }
-        for onward in word * kinds..(word + 1) * kinds {
-          if came_by[onward] is none and onward % kinds != exit % kinds {
-            came_by[onward] = exit
-            next.push(onward)
-          }
+  // An exit is visited at most twice, from different words, as an arrival is in search.stet.
+  var first_from: List<Int?> = List.filled(@exits.size, none)
+  var is_used_up = List.filled(@exits.size, false)
+  var visits =
+    List.filled_by(kinds, kind => Visit { exit: @start * kinds + kind, came_from: @start })
+  var at = 0
+  while at < visits.size {
+    // The nagging thought is a worry too, once it's been left.
+    if at == kinds { @mark_around(@start, edit is_closed) }
+
+    (exit, barred) = (visits[at].exit, visits[at].came_from)
+    here = exit / kinds
+    for word in @exits[exit] {
+      if is_closed[word] or word == barred { continue }
+      if word == goal { return [Text(dream)] + @words_before(at, visits) }
+      for onward in word * kinds..(word + 1) * kinds {
+        if is_used_up[onward] or first_from[onward] == here or onward % kinds == exit % kinds {
+          continue
         }
+
+        if first_from[onward] is none {
+          first_from[onward] = here
+        } else {
+          is_used_up[onward] = true
+        }
+
+        visits.push(Visit { exit: onward, came_from: here, earlier: at })
       }
     }
 
-    // The nagging thought is a worry too, once it's been left.
-    @mark_around(@start, edit is_closed)
-    ring = next
+    at += 1
   }
 
   none
@@ -78,11 +92,11 @@ fn Maze.mark_around(self, word: Int, edit marks: [Bool]) {
   }
 }
 
-fn Maze.words_before(self, last: Int, came_by: [Int?]) -> List<Text> {
-  var words = List<Text>(), exit = last
-  while came_by[exit] is some(earlier) {
-    words.push(@words[exit / kinds])
-    exit = earlier
+fn Maze.words_before(self, last: Int, visits: [Visit]) -> List<Text> {
+  var words = List<Text>(), at = last
+  while visits[at].earlier is some(earlier) {
+    words.push(@words[visits[at].exit / kinds])
+    at = earlier
   }
 
   words

@@ -51,7 +51,21 @@ pub fn words_for(lexicon: Frozen<Lexicon>, word: Str, category: Text?) -> Frozen
 }
 
 pub fn OwnNight.at_bedtime(self, editions: Editions) -> Night {
-  Night(words_for(editions.lexicon(@edition), @plan.nag, @category), @plan, may_bounce: true)
+  @played_by(editions, may_bounce: @needs_bounces(editions))
+}
+
+// Links were sent while a route could bounce, and some of their nights can't be won without that,
+// or not at their length. Those have to go on opening, so they keep the old rule.
+pub fn OwnNight.needs_bounces(self, editions: Editions) -> Bool {
+  not @has_its_length(editions, may_bounce: false) and @has_its_length(editions, may_bounce: true)
+}
+
+fn OwnNight.played_by(self, editions: Editions, may_bounce: Bool) -> Night {
+  Night(words_for(editions.lexicon(@edition), @plan.nag, @category), @plan, may_bounce: may_bounce)
+}
+
+fn OwnNight.has_its_length(self, editions: Editions, may_bounce: Bool) -> Bool {
+  best_route(@played_by(editions, may_bounce)) is some(route) and @length.fits(route.size)
 }
 
 pub type Flaw =
@@ -80,12 +94,13 @@ pub fn OwnNight.flaw(self, editions: Editions) -> Flaw? {
     return :earlier_worries
   }
 
-  night = @at_bedtime(editions)
+  night = @played_by(editions, may_bounce: false)
   for word in [@plan.nag, @plan.dream] {
     if earlier.first_where(worry => night.mind.is_near(worry, word)) is some(worry) {
       return :too_near(worry, word)
     }
   }
 
-  if best_route(night) is some(route) and @length.fits(route.size) { none } else { :length }
+  if @has_its_length(editions, may_bounce: false) { return none }
+  if @has_its_length(editions, may_bounce: true) { none } else { :length }
 }

@@ -14,7 +14,7 @@ pub fn chain(tab: BrowserTab) -> Text { tab.texts(css(".trail .word:not(.goal)")
 // Makes tonight the mortgage night, as this release saves it. It has to be read like this for good.
 pub fn store_mortgage_night(tab: BrowserTab, left: Int = 1) {
   plan = `"plan":{"nag":"mortgage","earlier":["lie","roof"],"dream":"comet"}`
-  own = `"own":{"category":"money","length":"ordinary"}`
+  own = `"own":{"category":"money","length":"ordinary"},"may_bounce":false`
   tab.store(:unsent, "bedtimes", `{"tonight":{"number":` + "{left},{plan},{own}" + `}}`)
 }
 

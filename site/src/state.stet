@@ -75,7 +75,8 @@ pub fn make_own_night(wish: Wish) -> OwnNight? {
 pub fn offer(fragment: Str) -> Offer { offer_in(@editions, fragment) }
 
 pub fn begin_own_night(leaving: Title, own: OwnNight) -> Bool {
-  begin(leaving, it => it.own_night(own))
+  known = copy @editions
+  begin(leaving, it => it.own_night(known, own))
 }
 
 // If another tab has left that night already, the one that it's playing now isn't thrown away, and

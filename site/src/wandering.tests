@@ -170,7 +170,6 @@ test "in random play of an own night, the page says what the model does with the
     lists = categories.replace("\n{category}: ", "\n{category}: {word} ")
     var model = model_at_bedtime(tab, Frozen.of(Lexicon.parse(rhymes, lists)))
     expect model.nag == word
-    model.may_bounce = true
     for _ in 0..25 {
       make_a_move(tab, edit model, edit rng)
       screen = model.screen()
