@@ -112,3 +112,74 @@ test "any other old link takes the new rule, and its sheep find a way without bo
   follow_the_sheep(tab)
   expect tab.texts(css(".vision .name")).join(" ") == "CHALK HAWK QUAIL PALE PALM HAMMOCK"
 }
+
+const first_night = `"plan":{"nag":"rent","earlier":["lie","roof"],"dream":"comet"}`
+
+// Opens a night as the last release left it. Its steps are written as "tent:letter camp:category".
+fn open_old_night(night: Str, steps: Str) -> BrowserTab {
+  moves =
+    steps.words().list().map(step => `{"step":{"to":"` + step.replace(":", `","kind":"`) + `"}}`)
+  tab = open_tab("/")
+  tab.store(
+    :unsent,
+    "nights",
+    `{"tonight":{"number":1,` + "{night},\"moves\":[{moves.join(",")}]" + `}}`,
+  )
+  tab
+}
+
+fn help_allows_bouncing(tab: BrowserTab) -> Bool {
+  tab.click("How to play")
+  allows = tab.has_text(css(".help"), "Tonight you can, since this night is older than that rule.")
+  tab.click("Back to bed")
+  allows
+}
+
+test "an unfinished night that hasn't bounced takes the new rule at once, and keeps it" {
+  tab = open_old_night(first_night, "tent:letter camp:category lamp:letter")
+  expect_barred(tab, "camp")
+  expect chain(tab) == "RENT TENT CAMP LAMP" and clock(tab) == "11:09"
+  drift_to(tab, "damp")
+  tab.reload()
+  expect_barred(tab, "lamp")
+  expect not help_allows_bouncing(tab)
+}
+
+test "an own night that the last release saved takes the new rule too" {
+  plan = `"plan":{"nag":"mortgage","earlier":["lie","roof"],"dream":"comet"}`
+  tab = open_old_night(plan + `,"own":{"category":"money","length":"ordinary"}`, "")
+  expect tab.texts(css(".trail span")) == ["MORTGAGE", "4 links away", "COMET"]
+  drift_to(tab, "cash")
+  expect_barred(tab, "mortgage")
+}
+
+test "an unfinished night that has bounced is finished by the old rule, and tried again by the new" {
+  (steps, words, time) = each(
+    ("tent:letter camp:category lamp:letter camp:rhyme", "RENT TENT CAMP LAMP CAMP", "11:12"),
+    ("tent:letter rent:rhyme camp:category", "RENT TENT CAMP", "11:31"),
+  )
+
+  tab = open_old_night(first_night, steps)
+  expect chain(tab) == words and clock(tab) == time and help_allows_bouncing(tab)
+  drift_to(tab, "lamp spark dark comet")
+  tab.click("Try this night again")
+  drift_to(tab, "tent")
+  expect_barred(tab, "rent")
+  tab.click("Dream journal")
+  expect tab.texts(css(".entry strong")) == ["{words} LAMP SPARK DARK COMET".replace(" ", " → ")]
+}
+
+test "an unfinished night isn't lost or made longer by the new rule" {
+  (plan, length, steps, ahead) = each(
+    // DATE jolts, and every route that's then left has a bounce.
+    (`"gate","earlier":["jail","shame","age","bill","rat"]`, "long", "date:letter", "6 links away"),
+    // It would take six links without one.
+    (`"prairie","earlier":["vet","flu","tooth"]`, "ordinary", "", "5 links away"),
+  )
+
+  night = `"plan":{"nag":` + plan + `,"dream":"hammock"},"own":{"length":"` + length + `"}`
+  tab = open_old_night(night, steps)
+  expect tab.texts(css(".ahead")) == [ahead]
+  follow_the_sheep(tab)
+  expect tab.count(css(".dreamscape")) == 1
+}

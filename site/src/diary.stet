@@ -73,6 +73,31 @@ pub fn game_of(editions: Editions, record: Record) -> Game {
   replay(words_for(editions.lexicon(record.edition), record.plan.nag, record.own?.category), record)
 }
 
+// Bars bouncing in a night that allows it, unless that would change how it has gone, lose it, or
+// spoil an own night's length.
+fn with_newest_rule(editions: Editions, record: Record) -> Record {
+  claim result == Record { ..record, may_bounce: result.may_bounce }
+  claim record.may_bounce or not result.may_bounce
+
+  if not record.may_bounce or not editions.has(record.edition) { return record }
+  if record.title() is :own(night) and night.needs_bounces(editions) { return record }
+  barred = Record { ..record, may_bounce: false }
+  game = game_of(editions, barred)
+  is_unharmed = game.is_like(game_of(editions, record)) and game.night.outlook() is not :cut_off
+  if is_unharmed { barred } else { record }
+}
+
+pub fn Diary.same_night(self, editions: Editions) -> Record {
+  claim result.title() == @tonight.title() and result.moves.is_empty()
+
+  with_newest_rule(editions, Record { ..@tonight, moves: [] })
+}
+
+// An earlier release's diary, as this one goes on with it.
+pub fn Diary.carried_over(self, editions: Editions) -> Diary {
+  Diary { ..self, tonight: with_newest_rule(editions, @tonight) }
+}
+
 fn is_won(editions: Editions, record: Record) -> Bool {
   game_of(editions, record).night.is_asleep()
 }

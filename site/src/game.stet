@@ -147,6 +147,13 @@ fn Game.count_sheep(edit self) {
   @minutes_awake += minutes_for_sheep
 }
 
+// Whether the two have gone the same way so far, whichever rule each has on bouncing.
+pub fn Game.is_like(self, other: Game) -> Bool {
+  (@latest, @sheep, @minutes_awake) == (other.latest, other.sheep, other.minutes_awake)
+    and @jolts == other.jolts
+    and @night.chain == other.night.chain
+}
+
 // What the bedside clock says. The sleeper went to bed at eleven.
 pub fn Game.clock(self) -> Text {
   hour = (10 + @minutes_awake / 60) % 12 + 1

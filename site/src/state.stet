@@ -17,7 +17,7 @@ live editions = english_editions()
 live first_diary = storage.slot("diary", Diary(@editions))
 live second_diary = storage.slot("diary", @first_diary.value, area: :unsent)
 live third_diary = storage.slot("nights", @second_diary.value, area: :unsent)
-live diary = storage.slot("bedtimes", @third_diary.value, area: :unsent)
+live diary = storage.slot("bedtimes", @third_diary.value.carried_over(@editions), area: :unsent)
 live edition = @diary.value.tonight.edition
 
 live was_second_unreadable =
@@ -65,7 +65,8 @@ pub fn begin_fresh_night(leaving: Title) {
 }
 
 pub fn begin_same_night() {
-  _ = begin(@played.title, it => Record { ..it.tonight, moves: [] })
+  known = copy @editions
+  _ = begin(@played.title, it => it.same_night(known))
 }
 
 pub fn make_own_night(wish: Wish) -> OwnNight? {
