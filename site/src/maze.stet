@@ -31,8 +31,9 @@ fn number_of(numbers: Map<Text, Int>, word: Str) -> Int {
   numbers.get(word) else panic("a maze is only asked about words that are known")
 }
 
-// A route that has come to an exit, and can't leave it for the word that it `came_from`.
-data Visit { exit: Int, came_from: Int, earlier: Int? = none }
+// A route that has come to an exit. The first can go on to any word but the one that it came from,
+// so a spare, which came from another, is needed for that word alone.
+data Visit { exit: Int, is_spare: Bool = false, earlier: Int? = none }
 
 // The words of a shortest route to the dream, last first, when there are these earlier worries.
 pub fn Maze.route(self, dream: Str, earlier: [Text]) -> List<Text>? {
@@ -40,33 +41,29 @@ pub fn Maze.route(self, dream: Str, earlier: [Text]) -> List<Text>? {
   var is_closed = List.filled(@words.size, false)
   for worry in earlier { @mark_around(number_of(@numbers, worry), edit is_closed) }
 
-  // An exit is visited at most twice, from different words, as an arrival is in search.stet.
   var first_from: List<Int?> = List.filled(@exits.size, none)
-  var is_used_up = List.filled(@exits.size, false)
-  var visits =
-    List.filled_by(kinds, kind => Visit { exit: @start * kinds + kind, came_from: @start })
-  var at = 0
+  var has_spare = List.filled(@exits.size, false)
+  var visits = List.filled_by(kinds, kind => Visit { exit: @start * kinds + kind }), at = 0
   while at < visits.size {
     // The nagging thought is a worry too, once it's been left.
     if at == kinds { @mark_around(@start, edit is_closed) }
 
-    (exit, barred) = (visits[at].exit, visits[at].came_from)
+    exit = visits[at].exit
+    is_spare = visits[at].is_spare
+    barred = first_from[exit]
     here = exit / kinds
     for word in @exits[exit] {
-      if is_closed[word] or word == barred { continue }
+      if (barred == word) != is_spare or is_closed[word] { continue }
       if word == goal { return [Text(dream)] + @words_before(at, visits) }
       for onward in word * kinds..(word + 1) * kinds {
-        if is_used_up[onward] or first_from[onward] == here or onward % kinds == exit % kinds {
-          continue
-        }
-
+        if has_spare[onward] or onward % kinds == exit % kinds { continue }
         if first_from[onward] is none {
           first_from[onward] = here
-        } else {
-          is_used_up[onward] = true
+          visits.push(Visit { exit: onward, earlier: at })
+        } else if first_from[onward] != here {
+          has_spare[onward] = true
+          visits.push(Visit { exit: onward, is_spare: true, earlier: at })
         }
-
-        visits.push(Visit { exit: onward, came_from: here, earlier: at })
       }
     }
 
