@@ -75,7 +75,7 @@ pub fn game_of(editions: Editions, record: Record) -> Game {
 
 // Bars bouncing in a night that allows it, unless that would change how it has gone, lose it, or
 // spoil an own night's length.
-fn with_newest_rule(editions: Editions, record: Record) -> Record {
+fn with_newest_rule(editions: Editions, take record: Record) -> Record {
   claim result == Record { ..record, may_bounce: result.may_bounce }
   claim record.may_bounce or not result.may_bounce
 
@@ -94,8 +94,9 @@ pub fn Diary.same_night(self, editions: Editions) -> Record {
 }
 
 // An earlier release's diary, as this one goes on with it.
-pub fn Diary.carried_over(self, editions: Editions) -> Diary {
-  Diary { ..self, tonight: with_newest_rule(editions, @tonight) }
+pub fn Diary.carried_over(take self, editions: Editions) -> Diary {
+  @tonight = with_newest_rule(editions, @tonight)
+  self
 }
 
 fn is_won(editions: Editions, record: Record) -> Bool {

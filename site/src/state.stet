@@ -17,8 +17,11 @@ live editions = english_editions()
 live first_diary = storage.slot("diary", Diary(@editions))
 live second_diary = storage.slot("diary", @first_diary.value, area: :unsent)
 live third_diary = storage.slot("nights", @second_diary.value, area: :unsent)
-live diary = storage.slot("bedtimes", @third_diary.value.carried_over(@editions), area: :unsent)
-live edition = @diary.value.tonight.edition
+live diary = storage.slot("bedtimes", @third_diary.value, area: :unsent)
+
+// Carrying over takes a few searches, so it's left out of the default, which every load works out.
+live tonight = @diary.found?.tonight else @diary.value.carried_over(@editions).tonight
+live edition = @tonight.edition
 
 live was_second_unreadable =
   @second_diary.is_unreadable or (@second_diary.found is none and @first_diary.is_unreadable)
@@ -31,7 +34,7 @@ pub live is_unreadable = @diary.is_unreadable or (@diary.found is none and @was_
 // A newer page began tonight, with words that this one doesn't have.
 pub live is_outdated = not @editions.has(@edition)
 
-pub live played = game_of(@editions, @diary.value.tonight)
+pub live played = game_of(@editions, @tonight)
 pub live night = @played.night
 
 // These are tonight's words, with any that the player brought. Another night may have others.
@@ -45,18 +48,22 @@ pub live hint = if @played.latest is :counted_sheep and @outlook is :drifting(ro
   none
 }
 
-pub live moves_made = (@played.title, @diary.value.tonight.moves.size)
+pub live moves_made = (@played.title, @tonight.moves.size)
 
 // The shortest route that there was before any jolts. It's for a night that has been won.
 pub fn best_at_bedtime() -> List<Link> {
-  best_route(@diary.value.tonight.at_bedtime(@words)) else panic("a night that was won has a route")
+  best_route(@tonight.at_bedtime(@words)) else panic("a night that was won has a route")
 }
 
 pub fn dreams() -> List<Game> { @diary.value.dreams(@editions) }
 
 pub fn play(move: Move) {
   known = copy @editions
-  @diary.change(it => it.play(known, move))
+  is_first_move = @diary.found is none
+  @diary.change(it => {
+    if is_first_move { it = it.carried_over(known) }
+    it.play(known, move)
+  })
 }
 
 pub fn begin_fresh_night(leaving: Title) {
