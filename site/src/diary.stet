@@ -61,8 +61,7 @@ pub fn Diary.own_night(self, editions: Editions, night: OwnNight) -> Record {
 
 pub fn game_of(editions: Editions, record: Record) -> Game {
   claim if record.title() is :own(night) and record.moves.is_empty() {
-    record.may_bounce != night.needs_bounces(editions)
-      or identical(result.night, night.at_bedtime(editions))
+    identical(result.night, night.played_by(editions.lexicon(night.edition), record.may_bounce))
   }
 
   // Only a night that brought a word has anything but its edition's words.
@@ -76,8 +75,16 @@ pub fn game_of(editions: Editions, record: Record) -> Game {
 // Bars bouncing in a night that allows it, unless that would change how it has gone, lose it, or
 // spoil an own night's length.
 fn with_newest_rule(editions: Editions, take record: Record) -> Record {
-  claim result == Record { ..record, may_bounce: result.may_bounce }
-  claim record.may_bounce or not result.may_bounce
+  claim result == Record { ..old record, may_bounce: result.may_bounce }
+  claim (old record).may_bounce or not result.may_bounce
+
+  // No saved move is given another meaning, so no dream is lost, and nor is a night.
+  spec was = game_of(editions, old record)
+  spec now = game_of(editions, result)
+  claim now.night.chain == was.night.chain and now.night.is_asleep() == was.night.is_asleep()
+  claim now.jolts == was.jolts and now.minutes_awake == was.minutes_awake
+  claim result == old record or now.night.outlook() is not :cut_off
+  claim if result.title() is :own(night) and night.needs_bounces(editions) { result == old record }
 
   if not record.may_bounce or not editions.has(record.edition) { return record }
   if record.title() is :own(night) and night.needs_bounces(editions) { return record }
@@ -95,6 +102,9 @@ pub fn Diary.same_night(self, editions: Editions) -> Record {
 
 // An earlier release's diary, as this one goes on with it.
 pub fn Diary.carried_over(take self, editions: Editions) -> Diary {
+  claim result.dreamed == old @dreamed
+  claim result.tonight == with_newest_rule(editions, old @tonight)
+
   @tonight = with_newest_rule(editions, @tonight)
   self
 }

@@ -152,6 +152,7 @@ pub fn Game.is_like(self, other: Game) -> Bool {
   (@latest, @sheep, @minutes_awake) == (other.latest, other.sheep, other.minutes_awake)
     and @jolts == other.jolts
     and @night.chain == other.night.chain
+    and @night.is_asleep() == other.night.is_asleep()
 }
 
 // What the bedside clock says. The sleeper went to bed at eleven.

@@ -17,7 +17,9 @@ pub view Help(on.close) {
     <h2 id="help-title" tabindex="-1" autofocus>"How to drift off"</h2>
     <p>
       "Get from the nagging thought to the dream word. Type each next word, or pick one. There are three kinds of link, and you can’t use the same kind twice running. You can’t go straight back to the word that you’ve just come from, except by “Step back”."
-      if state.night.mind.may_bounce { " Tonight you can, since this night is older than that rule." }
+      if state.night.mind.may_bounce {
+        " Tonight you can, since this night is older than that rule."
+      }
     </p>
     <ul class="kinds">
       for kind in Kind.all {

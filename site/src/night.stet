@@ -27,13 +27,13 @@ pub type Night {
   pub readonly mind: Mind,
   pub readonly chain: List<Link>,
 }
-  claim @mind.worries.has(@start.word) and @start.arrived_by is none
+  claim @mind.worries.has(@start.word) and @start.arrived_by is none and @start.came_from is none
   claim @mind.is_calm(@start, @chain)
 
 pub fn Night.new(lexicon: Frozen<Lexicon>, plan: Plan, may_bounce: Bool = false) -> Night {
   claim result.start == Place { word: plan.nag } and result.dream == plan.dream
   claim result.chain.is_empty() and result.mind.worries == [plan.nag] + plan.earlier
-  claim result.mind.may_bounce == may_bounce
+  claim identical(result.mind.lexicon, lexicon) and result.mind.may_bounce == may_bounce
 
   mind = Mind { lexicon, worries: [plan.nag] + plan.earlier, may_bounce }
   Night { start: Place { word: plan.nag }, dream: plan.dream, mind, chain: [] }

@@ -51,21 +51,22 @@ pub fn words_for(lexicon: Frozen<Lexicon>, word: Str, category: Text?) -> Frozen
 }
 
 pub fn OwnNight.at_bedtime(self, editions: Editions) -> Night {
-  @played_by(editions, may_bounce: @needs_bounces(editions))
+  @played_by(editions.lexicon(@edition), may_bounce: @needs_bounces(editions))
 }
 
 // Links were sent while a route could bounce, and some of their nights can't be won without that,
 // or not at their length. Those have to go on opening, so they keep the old rule.
 pub fn OwnNight.needs_bounces(self, editions: Editions) -> Bool {
-  not @has_its_length(editions, may_bounce: false) and @has_its_length(editions, may_bounce: true)
+  lexicon = editions.lexicon(@edition)
+  not @has_its_length(lexicon, may_bounce: false) and @has_its_length(lexicon, may_bounce: true)
 }
 
-fn OwnNight.played_by(self, editions: Editions, may_bounce: Bool) -> Night {
-  Night(words_for(editions.lexicon(@edition), @plan.nag, @category), @plan, may_bounce: may_bounce)
+pub fn OwnNight.played_by(self, lexicon: Frozen<Lexicon>, may_bounce: Bool) -> Night {
+  Night(words_for(lexicon, @plan.nag, @category), @plan, may_bounce: may_bounce)
 }
 
-fn OwnNight.has_its_length(self, editions: Editions, may_bounce: Bool) -> Bool {
-  best_route(@played_by(editions, may_bounce)) is some(route) and @length.fits(route.size)
+fn OwnNight.has_its_length(self, lexicon: Frozen<Lexicon>, may_bounce: Bool) -> Bool {
+  best_route(@played_by(lexicon, may_bounce)) is some(route) and @length.fits(route.size)
 }
 
 pub type Flaw =
@@ -79,10 +80,12 @@ pub type Flaw =
 // This doesn't ask whether the dream and the worries are ones that the game would pick today, since
 // a link has to go on opening after those lists have changed.
 pub fn OwnNight.flaw(self, editions: Editions) -> Flaw? {
-  if not editions.has(@edition) { return :newer_words }
+  if editions.has(@edition) { @flaw_with(editions.lexicon(@edition)) } else { :newer_words }
+}
+
+fn OwnNight.flaw_with(self, lexicon: Frozen<Lexicon>) -> Flaw? {
   if problem_with_worry(@plan.nag) is some(problem) { return :word(problem) }
 
-  lexicon = editions.lexicon(@edition)
   if needs_category(lexicon, @plan.nag) != (@category is not none) { return :category }
   if @category is some(name) and not lexicon.categories.any(it => it.name == name) {
     return :category
@@ -94,13 +97,13 @@ pub fn OwnNight.flaw(self, editions: Editions) -> Flaw? {
     return :earlier_worries
   }
 
-  night = @played_by(editions, may_bounce: false)
+  night = @played_by(lexicon, may_bounce: false)
   for word in [@plan.nag, @plan.dream] {
     if earlier.first_where(worry => night.mind.is_near(worry, word)) is some(worry) {
       return :too_near(worry, word)
     }
   }
 
-  if @has_its_length(editions, may_bounce: false) { return none }
-  if @has_its_length(editions, may_bounce: true) { none } else { :length }
+  if @has_its_length(lexicon, may_bounce: false) { return none }
+  if @has_its_length(lexicon, may_bounce: true) { none } else { :length }
 }

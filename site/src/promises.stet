@@ -2,12 +2,14 @@
 // are written with, so a slip in one of those would show here.
 import ./dealing { best_route }
 import ./editions { Editions }
+import ./entry { links_to, problem_with }
 import ./game { Game, Move, Record, replay }
 import ./lexicon { Kind, Lexicon, Link }
 import ./night { Jolt, Night }
 import ./own { OwnNight }
 import ./routes { Mind, Place, place_after }
 import ./search { leads_to }
+import ./thoughts { all_thoughts }
 
 // Every step of a chain names a link that really joins its two words.
 pub proof fn steps_name_real_links(night: Night) {
@@ -19,6 +21,14 @@ pub proof fn steps_name_real_links(night: Night) {
 
 pub proof fn no_kind_twice_running(night: Night) {
   claim every i in 1..night.chain.size { night.chain[i - 1].kind != night.chain[i].kind }
+}
+
+// No chain has a word, another and then the first again, unless its night keeps the old rule.
+pub proof fn no_chain_bounces(night: Night) {
+  require not night.mind.may_bounce
+  claim every i in 1..night.chain.size {
+    night.chain[i].to != (if i == 1 { night.start.word } else { night.chain[i - 2].to })
+  }
 }
 
 // No word of a chain is a worry or one link from one, but that the first is linked to the nag.
@@ -97,6 +107,26 @@ spec fn is_within_a_link(night: Night, worry: Text, word: Text) -> Bool {
 pub proof fn a_refused_step_costs_nothing(game: Game, link: Link) {
   require not can_be_tried(game.night, link)
   claim identical(game.after(:step(link)), game)
+}
+
+// It's refused by any kind of link, so it isn't a jolt even if that word is the nagging thought.
+pub proof fn a_step_straight_back_is_refused_with_its_reason(game: Game, link: Link) {
+  require not game.night.mind.may_bounce and word_before(game.night) == link.to
+  claim identical(game.after(:step(link)), game) and links_to(game.night, link.to).is_empty()
+  claim link.to.is_empty() or problem_with(game.night, link.to) == :just_left
+}
+
+pub proof fn no_other_word_is_given_that_reason(night: Night, word: Text) {
+  claim if problem_with(night, word) == :just_left { word_before(night) == word }
+}
+
+// A lane has every word that it had while a step could bounce, but for the word before.
+pub proof fn the_lanes_lose_only_the_word_before(night: Night, kind: Kind, word: Text) {
+  spec was_in_lane = word != last_word(night)
+    and night.chain.last()?.kind != kind
+    and night.mind.lexicon.links_from(last_word(night)).has(Link { to: word, kind })
+  claim all_thoughts(night, kind).has(word)
+    == (was_in_lane and (night.mind.may_bounce or word_before(night) != word))
 }
 
 pub proof fn a_calm_step_is_taken_and_named(game: Game, link: Link) {
@@ -182,11 +212,14 @@ pub proof fn a_hint_leads_one_link_nearer(game: Game, route: List<Link>) {
   claim if route.size == 1 {
     next.night.is_asleep()
   } else {
-    next.night.outlook() is :drifting(rest) and rest.size == route.size - 1
+    if next.night.outlook() returns outlook {
+      outlook is :drifting(rest) and rest.size == route.size - 1
+    }
   }
 
   spec night = game.night
   prove identical(next.night.mind, night.mind) and next.night.dream == night.dream
+  prove next.night.place() == place_after(night.place().word, route[0])
   prove leads_to(night.mind, next.night.place(), route[1..], night.dream)
 
   // A shorter way on from there would have made a shorter one from here.
@@ -208,8 +241,8 @@ proof fn joins(mind: Mind, start: Place, first: Link, rest: [Link], goal: Str) {
 // The morning's verdict always has a route to show, and the player's own was never shorter.
 pub proof fn a_won_night_had_a_route_at_bedtime(lexicon: Frozen<Lexicon>, record: Record) {
   spec night = replay(lexicon, record).night
-  claim if night.is_asleep() {
-    best_route(record.at_bedtime(lexicon)) is some(best) and best.size <= night.chain.size
+  claim if night.is_asleep() and best_route(record.at_bedtime(lexicon)) returns found {
+    found is some(best) and best.size <= night.chain.size
   }
 }
 

@@ -76,7 +76,19 @@ fn search(mind: Mind, start: Place, goal: Str) -> List<Link>? {
       }
 
       route = copy (reached.get(arrival) else panic("an arrival is reached before it's explored"))
+      spec earlier = reached
       explore(mind, start, route, edit reached)
+      prove every _, done in before {
+        if is_explored(mind, start, earlier, done) { is_explored(mind, start, reached, done) }
+      } by {
+        stays_explored(mind, start, earlier, reached, done)
+      }
+    }
+
+    prove every _, done in before {
+      if is_explored(mind, start, before, done) { is_explored(mind, start, reached, done) }
+    } by {
+      stays_explored(mind, start, before, reached, done)
     }
 
     depth += 1
@@ -94,7 +106,19 @@ fn explore(mind: Mind, start: Place, route: [Link], edit reached: Reached) {
   claim is_explored(mind, start, reached, route)
 
   from = end_of(start, route)
-  for link in mind.lexicon.links_from(from.word) {
+  links = mind.lexicon.links_from(from.word)
+  for at, link in links {
+    invariant keeps(old reached, reached) and is_sound(mind, start, reached, route.size + 1)
+    invariant every arrival, found in reached {
+      (old reached).has(arrival) or found.size == route.size + 1
+    }
+
+    invariant every done in links[..at] {
+      if mind.is_calm_step(from, done) {
+        is_covered(mind, start, reached, place_after(from.word, done), route.size + 1)
+      }
+    }
+
     if from.arrived_by == link.kind { continue }  // This saves about half of the lookups.
     arrival = opening_for(mind, start, reached, from.word, link) else continue
     if mind.is_calm_step(from, link) { reached[arrival] = route + [link] }
@@ -145,6 +169,11 @@ spec fn is_explored(mind: Mind, start: Place, reached: Reached, route: [Link]) -
       is_covered(mind, start, reached, place_after(from.word, link), route.size + 1)
     }
   }
+}
+
+proof fn stays_explored(mind: Mind, start: Place, before: Reached, after: Reached, route: [Link]) {
+  require keeps(before, after)
+  claim if is_explored(mind, start, before, route) { is_explored(mind, start, after, route) }
 }
 
 // No calm route can get anywhere ahead of the search.

@@ -35,6 +35,12 @@ fn night_in(fragment: Str) -> OwnNight? {
 // A link gives the very night that it was copied from, on any page that has that night's words.
 pub proof fn a_link_opens_its_own_night(night: OwnNight, sender: Editions, friend: Editions) {
   require night.flaw(sender) is none and (identical(friend, sender) or friend.extends(sender))
-  claim offer_in(friend, fragment_for(night)) == :night(night)
+  claim if fragment_for(night) returns fragment and offer_in(friend, fragment) returns offer {
+    offer == :night(night)
+  }
+
   claim identical(night.at_bedtime(friend), night.at_bedtime(sender))
+
+  prove friend.has(night.edition)
+  prove identical(friend.lexicon(night.edition), sender.lexicon(night.edition))
 }
