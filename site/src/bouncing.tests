@@ -73,6 +73,19 @@ test "after a jolt, it's the word before the one that the player fell back to" {
   expect_barred(tab, "camp")
 }
 
+test "a tab that's behind can't bounce either" {
+  tab = open_tab("/")
+  drift_to(tab, "tent camp lamp")
+  ahead = tab.stored(:unsent, "bedtimes")
+
+  // CAMP rhymes with this tab's word, and it hasn't heard that another tab has gone back to LAMP.
+  drift_to(tab, "damp ramp")
+  expect tab.is_visible("camp by rhyme")
+  tab.store(:unsent, "bedtimes", ahead, is_heard: false)
+  tab.click("camp by rhyme")
+  expect chain(tab) == "RENT TENT CAMP LAMP" and clock(tab) == "11:09"
+}
+
 test "an own night bars the word before too, even if that leaves a lane empty" {
   tab = open_tab("/")
   wish_for(tab, "mango")

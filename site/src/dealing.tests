@@ -1,4 +1,4 @@
-import ./lexicon { english }
+import ./lexicon { Lexicon, english }
 
 test "the first night is written out as it would be dealt" {
   lexicon = Frozen.of(english())
@@ -19,4 +19,12 @@ test "every story makes a night of at least four links, with its full share of w
 
 test "there's a night for the largest number" {
   expect deal(Frozen.of(english()), Int.max_value()).earlier.size == 5
+}
+
+test "a plan that can be won only by bouncing isn't dealt" {
+  categories = "one: start hen\npets: pen cat\njazz: cat band"
+  plan = Plan { nag: "start", earlier: [], dream: "band" }
+  lexicon = Frozen.of(Lexicon.parse("cat bat", categories))
+  expect best_route(Night(lexicon, plan, may_bounce: true))?.size == 6
+  expect route_to_spoil(lexicon, plan) is none
 }

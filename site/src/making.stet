@@ -10,8 +10,8 @@ import ./stories { earlier_worries, stories }
 // What the player asks for. The word has to be a sound one, with a category just if it needs one.
 pub data Wish { word: Text, category: Text? = none, length: Length }
 
-// This bounds the wait for an answer. With it, about one word in twelve has no Long night, and far
-// more tries would find few more.
+// This bounds the wait for an answer. With it, about one word in sixteen has no Long night, and
+// far more tries would find few more.
 const tries_per_dream = 20
 
 // The seed only orders the dreams, so asking again never changes whether there's a night.

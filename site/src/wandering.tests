@@ -3,7 +3,10 @@ import random
 import test_tabs { BrowserTab, css, open_tab }
 import ./lexicon { Kind, Lexicon, Link, english }
 import ./model { Model, Screen }
+import ./night { Plan }
+import ./own { OwnNight }
 import ./player { drift_to, wish_for }
+import ./sending { fragment_for }
 
 with test_tabs
 
@@ -181,4 +184,24 @@ test "in random play of an own night, the page says what the model does with the
   }
 
   expect jolts > 0
+}
+
+test "in random play of a night whose shortest route could bounce, the page follows its own rule" {
+  set_time_limit(180s)
+  lexicon = Frozen.of(english())
+  plan = Plan { nag: "prairie", earlier: ["vet", "flu", "tooth"], dream: "hammock" }
+
+  // It takes five links with a bounce and six without, so only as an Ordinary night may it bounce.
+  may_bounce = each(false, true)
+  night = OwnNight { edition: 1, plan, length: if may_bounce { :ordinary } else { :long } }
+  tab = open_tab("/#{fragment_for(night)}")
+  tab.click("Play this night")
+  var model = Model { ..model_at_bedtime(tab, lexicon), may_bounce }, rng = random.new(3)
+  expect model.links_left() == if may_bounce { 5 } else { 6 }
+  for _ in 0..25 {
+    make_a_move(tab, edit model, edit rng)
+    screen = model.screen()
+    expect read_screen(tab) == screen
+    if model.is_won() or screen.is_lost { break }
+  }
 }
