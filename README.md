@@ -55,7 +55,7 @@ The owner settled these.
 
 ### No bouncing straight back
 
-These must always hold, in numbered nights and own nights alike:
+These must hold in numbered nights and own nights alike, apart from the old nights below:
 
 - A step straight back to the word before is refused with its reason, and changes nothing. That reason
   comes before the one about two links of a kind. The nagging thought counts too, so going straight
@@ -72,11 +72,11 @@ rule on this page:
 - A dream that was already won stays as it was played, bounces and all.
 - A night that was left unfinished in an earlier release is finished by the old rule if it has already
   bounced, or if it would otherwise be lost. Any other takes the new rule at once.
-- A night that can't be won without a bounce allows them, and so does an own night that needs one to
-  have its length. That keeps every old link opening, and every number's night the same. The game makes
-  no new own night like that.
+- An own night that needs a bounce to be won at its length allows them, so that every old link still
+  opens. About one Long night in twenty that the last release made is like that, and no new one is.
 
-"Try this night again" takes the new rule, except in that last kind of night.
+"How to play" says so in such a night. "Try this night again" takes the new rule, except in that last
+kind. Each number still has the night that it always had.
 
 ### Your own night
 
@@ -113,15 +113,19 @@ And these are its other rules.
 
 ## What's proved
 
-These hold for any table of links between words.
+These hold for any table of links between words. A route is one that the night's own rule on bouncing
+allows.
 
 **The chain**
 
 - Every step of a chain has a link that's in the table, and no two steps running are of one kind.
+- In a night that bars bouncing, no step of the chain goes straight back. Such a step changes nothing,
+  by any kind of link, and typing that word gets its own reason, which no other word gets.
 - No word of a chain is a worry or one link from one, except that the first is linked to the nagging
   thought.
-- A step is refused exactly when it has no such link, repeats a kind, stays on its word, or comes after
-  the dream. A refused step changes nothing. Any other step joins the chain, unless it's near a worry.
+- A step is refused exactly when it has no such link, repeats a kind, stays on its word, is a bounce
+  that's barred, or comes after the dream. A refused step changes nothing. Any other step joins the
+  chain, unless it's near a worry.
 - A jolt reports at least one worry. It reports all those that the word was too near, apart from one
   that the step was leaving, and no others. Each comes with exactly its links to the word. The jolt
   makes that word a worry, and cuts the chain just before its first word that's too near that one.
@@ -140,6 +144,8 @@ These hold for any table of links between words.
 - No move changes a night that has been won.
 - A lane chooses from exactly the words that its kind of link allows, and the reason that's picked for
   refusing a typed word is a true one. The links that are offered for a typed word all lead to it.
+- The word before is the only one that a lane's words lose by the rule against bouncing. That it
+  pushes no other out of the six on show is only tested.
 
 **The journal**
 
@@ -149,6 +155,10 @@ These hold for any table of links between words.
 - Adding an edition of the word lists doesn't change how any saved night plays out.
 - A move is saved exactly when the page has that night's edition, and then plays out the same on any
   newer page.
+- The first night and every fresh numbered one bar bouncing.
+- Giving the new rule to a night from an earlier release leaves its chain, jolts and clock as they were,
+  and whether it's won. It's never given to one that it would leave lost, or without its length. These
+  are checked on every call. That any other night does get it is only tested.
 
 **An own night**
 
@@ -156,7 +166,7 @@ These hold for any table of links between words.
 - A night that's made or opened from a link can be won, and its shortest route at bedtime has its
   length. It has two to five earlier worries, none within one link of the word or the dream. These rules
   are checked on every call, and it's the check that's proved. That a night is found is only tested.
-- A night that's made has the word, the category and the length that were asked for.
+- A night that's made has the word, the category and the length that were asked for, and bars bouncing.
 - A night that brought no word is played with just its edition's words, whatever other nights brought.
 - The link to a night that keeps the rules opens that very night, with the same words, on this page and
   on one with later editions. That a later release's code reads it the same is only tested.
@@ -168,8 +178,9 @@ These hold for any table of links between words.
 - They're about values. No claim says what a view draws, or that state.stet hands it the right value.
 - They're about calls that return. It isn't proved that the search ends, or that nothing panics.
 - "One link from a worry" goes by the worry's own links. That links go both ways is only tested.
-- A night that's dealt can be won. That's checked by a search as it's dealt, which panics if the two
-  words have no route at all. A test deals each of the 26 pairs.
+- A night that's dealt can be won without bouncing. That's checked by a search as it's dealt, which
+  panics if the two words have no such route at all. A test deals each of the 26 pairs.
+- A saved night or a link that's forged to look like an old one may bounce, as an old one may.
 - The compiler checks that dealing uses no clock, chance or storage, and that the page saves only when
   it makes a move or begins a night.
 
@@ -180,24 +191,26 @@ These hold for any table of links between words.
 - That an edition of the lists never changes. A test has each one's fingerprint, and another opens a
   diary as the first release saved it.
 - That a night stays the same from one release to the next. Nights 1 to 53 and five much later ones are
-  written out in full, and the page itself deals eight of them.
+  written out in full, and the page itself deals eight of them. By hand, the first 4,000 are as they were
+  before bouncing was barred.
 - That a word which is brought gets the right links. For six words, the whole table is compared with
   the one that adding the word to the lists would give.
 - That an own night is found, with a dream and worries from the game's lists, and not the last one's
   dream. The tests try a sample. By hand, there was an Ordinary night for all 1,136 words that have a
-  category, for every other known word in every category, and for 108,708 pairs of a new word and a
-  category. 94 of the 1,136 had no Long night. No test times the answer. The slowest of ten in Chromium
-  took 0.1 s, or 0.3 s with the processor slowed four times.
-- That a link stays readable. One is written out in a test, and the compiler checks its type as it does
-  a saved one. A link that's cut off anywhere after its "#" is refused.
-- All that the page shows. One test plays 12 nights at random, and another three own nights, and after
-  every move compares the page with a plain model: the chain, each link's name, the worries, each
+  category, and for every other known word in every category. 72 of the 1,136 had no Long night. No
+  test times the answer. The slowest of ten in Chromium took 0.4 s.
+- That a link stays readable. Three are written out in tests, one of which needs a bounce, and the
+  compiler checks a link's type as it does a saved one. A link that's cut off anywhere after its "#" is
+  refused.
+- All that the page shows. One test plays 12 nights at random, and two play own nights. After every
+  move they compare the page with a plain model: the chain, each link's name, the worries, each
   connection of a jolt, the words that it shook off, the links still to go, the clock, and whether the
   night is lost or won. The first fails unless it has met a win, a loss, a dead end and several kinds of
   jolt. The dream's picture and story are read back for a few fixed chains.
 - Saving. A night is stored as its moves and replayed through the rules. Tests cover a reload, two
   tabs, full storage, and saved text that's damaged or forged. If that text can't be read at all, the
   page says so before the player goes on without it. The text is kept, but the page can't restore it.
+- That a dream which bounced stays in the journal, and which unfinished nights take the new rule.
 - That a tab which is behind can't throw away a later night by leaving its own.
 - That the diary is kept where it outlasts a crash, and that an earlier release's diary is carried over
   and left as it was. No test kills a browser. That was tried by hand, in Chromium.
