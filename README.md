@@ -113,8 +113,9 @@ And these are its other rules.
 
 ## What's proved
 
-These hold for any table of links between words. A route is one that the night's own rule on bouncing
-allows.
+These hold for any table of links between words. To bounce is to step straight back to the word before.
+A route is a way to the dream with no jolt, and with no bounce unless it's an old night that allows them.
+"Where the proofs stop", below, has the gaps that several of these share.
 
 **The chain**
 
@@ -126,9 +127,9 @@ allows.
 - A step is refused exactly when it has no such link, repeats a kind, stays on its word, is a bounce
   that's barred, or comes after the dream. A refused step changes nothing. Any other step joins the
   chain, unless it's near a worry.
-- A jolt reports at least one worry. It reports all those that the word was too near, apart from one
-  that the step was leaving, and no others. Each comes with exactly its links to the word. The jolt
-  makes that word a worry, and cuts the chain just before its first word that's too near that one.
+- A jolt reports every worry that the word was too near, and no other, each with exactly its links to the
+  word. There's always at least one. The nagging thought doesn't count for the step that leaves it.
+- A jolt makes its word a worry, and cuts the chain just before the first word that's too near it.
 - A night is called lost only if no route to the dream is left, and no later play could then win it.
   Otherwise there's a route, from the current word or from the start.
 - The route behind "3 links away" and the hints is a real one with no jolts, and none is shorter.
@@ -137,15 +138,16 @@ allows.
 
 **The game that the page is given to show**
 
-- It's the saved night, with each saved move made once and in order.
-- After a step that's taken, its latest event is that step, with its link and the word that it left.
-  After a step that jolts, it's the jolt that this step caused.
+- Replaying a night makes each of its moves once, in order.
+- After a step, the page is given that very step to describe, with its link and the word that it left.
+  If the step jolts, it's given that very jolt.
 - A step takes 3 minutes, a hint 10 and a jolt 25. Stepping back takes none, and drops just one word.
 - No move changes a night that has been won.
-- A lane chooses from exactly the words that its kind of link allows, and the reason that's picked for
-  refusing a typed word is a true one. The links that are offered for a typed word all lead to it.
-- The word before is the only one that a lane's words lose by the rule against bouncing. That it
-  pushes no other out of the six on show is only tested.
+- The reason that's picked for refusing a typed word is a true one, and the links that are offered for a
+  typed word all lead to it.
+- A lane's full list has exactly the words that its kind of link allows. The rule against bouncing takes
+  only the word before out of that list. Picking the six on show is only tested, even that they leave
+  that word out.
 
 **The journal**
 
@@ -153,12 +155,12 @@ allows.
   has that.
 - Beginning a night loses no dream and repeats none, and an earlier night is never changed or removed.
 - Adding an edition of the word lists doesn't change how any saved night plays out.
-- A move is saved exactly when the page has that night's edition, and then plays out the same on any
-  newer page.
+- A move is added to the diary exactly when the page has that night's edition, and then plays out the
+  same on any newer page.
 - The first night and every fresh numbered one bar bouncing.
-- Giving the new rule to a night from an earlier release leaves its chain, jolts and clock as they were,
-  and whether it's won. It's never given to one that it would leave lost, or without its length. These
-  are checked on every call. That any other night does get it is only tested.
+- Barring bouncing in a night from an earlier release doesn't change its chain, jolts or clock, or
+  whether it's won. It isn't barred if the night would then be lost, or an own night would no longer
+  have its length. These are checked on every call.
 
 **An own night**
 
@@ -166,7 +168,8 @@ allows.
 - A night that's made or opened from a link can be won, and its shortest route at bedtime has its
   length. It has two to five earlier worries, none within one link of the word or the dream. These rules
   are checked on every call, and it's the check that's proved. That a night is found is only tested.
-- A night that's made has the word, the category and the length that were asked for, and bars bouncing.
+- A night that's made has the word, the category and the length that were asked for. That it bars
+  bouncing is checked on every call.
 - A night that brought no word is played with just its edition's words, whatever other nights brought.
 - The link to a night that keeps the rules opens that very night, with the same words, on this page and
   on one with later editions. That a later release's code reads it the same is only tested.
@@ -175,11 +178,18 @@ allows.
 
 ### Where the proofs stop
 
-- They're about values. No claim says what a view draws, or that state.stet hands it the right value.
+- They're about the rules, and not the screen. What the page draws is only tested, and so is turning
+  the minutes into the time on the clock.
+- The way from storage to the rules is only tested: that the diary is really stored and read back, and
+  that tonight and each dream in the journal are replayed from all their saved moves. If storage is
+  full, the page says so, and a reload loses the moves that it couldn't save.
+- A night that's opened from a link, tried again or left by an earlier release should bar bouncing, apart
+  from the old nights listed under "No bouncing straight back". That's only tested.
 - They're about calls that return. It isn't proved that the search ends, or that nothing panics.
 - "One link from a worry" goes by the worry's own links. That links go both ways is only tested.
 - A night that's dealt can be won without bouncing. That's checked by a search as it's dealt, which
-  panics if the two words have no such route at all. A test deals each of the 26 pairs.
+  panics if the two words have no such route at all. A test deals each of the 26 pairs. Night 1 is
+  written out, and only a test says that it's what would be dealt.
 - A saved night or a link that's forged to look like an old one may bounce, as an old one may.
 - The compiler checks that dealing uses no clock, chance or storage, and that the page saves only when
   it makes a move or begins a night.
