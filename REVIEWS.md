@@ -34,3 +34,35 @@ README.md names the first two as gaps. Neither loses anything that's saved.
 
 At 320 pixels, FLAMINGO and HAMMOCK spill out of their buttons in a lane and touch. Both can be read, and
 they fit at 360.
+
+## 2027-01-09, at d2c7d8f: no bug found
+
+This looked where the review above didn't. All but the sweep was on the built site in Chromium.
+
+- Own nights for a third of the known words (892), each with a category if it needed one, checked by the
+  tests' plain model. All had two Ordinary nights running with different dreams. 851 had a Long night, and
+  only 5 of those gave the same dream again. With the processor slowed four times, the slowest of ten Long
+  answers took 1.7 s.
+- Upgrades from real builds of the three oldest releases, one through all five in turn, and a rollback to
+  the first. Every dream and unfinished chain was kept, apart from play during that rollback, which
+  README.md says isn't merged in.
+- A second edition of the words, made in a scratch copy by the recipe in editions.stet: an old dream that
+  it would have spoiled, an old link whose word it knows, a tab left open, a rollback and a return. The
+  journal left out a dream of the newer edition during the rollback, and had it again afterward.
+- Killing the browser just after a move, twice running, and between the last release and this one. Nothing
+  was lost. With site data blocked, the game plays on and says that it couldn't save.
+- Worries such as CONSTRUCTOR, NULL, TO and twelve Ws, each made, sent to a new player and won. Links with
+  a query or a stray last character, links opened over another dialog, and copying with no clipboard API.
+- Play by keyboard alone, typing ahead of a slow page, Enter and Escape on stacked dialogs, screens only
+  256 and 320 pixels high, and a dream of 206 links.
+
+### For the owner to decide
+
+README.md names this as a gap. It costs the player nothing.
+
+1. **Some plain rhymes with a dream word are denied.** Make an own night from HORN, and type UNICORN or
+   ACORN. It says "No letter, rhyme or category links HORN to UNICORN." Yet CAROUSEL rhymes with BELL, and
+   VIOLIN with PIN, so a player could fairly expect it. If there's a second edition, should it have these?
+
+Cosmetic: on the notice "Your changes couldn't be saved on this device", the "Dismiss" button is nearly
+black on dark blue, and hard to read. Block the site's data and take a step to see it.
