@@ -1,11 +1,15 @@
 // What the player is told when a typed word is refused.
 import test_tabs { css, open_tab }
-import ./lexicon { english }
+import ./entry { links_to, problem_with }
+import ./helpers { via }
+import ./lexicon { Lexicon, english }
+import ./model { Model }
+import ./night { Night, Plan }
 import ./player { chain, drift_to }
+import ./wording { complaint }
 
-with test_tabs
-
-test "a rhyme that isn't in the lists is put down to the sleeper, and costs nothing" {
+test "a rhyme that isn't in the lists is put down to the sleeper, and costs nothing"
+    with test_tabs {
   tab = open_tab("/")
   for _ in 1..8 { tab.click("Fresh night") }
 
@@ -16,7 +20,7 @@ test "a rhyme that isn't in the lists is put down to the sleeper, and costs noth
   expect tab.texts(css(".clock")) == ["11:09"]
 }
 
-test "the help gives the limit on rhymes, and its examples are true of the lists" {
+test "the help gives the limit on rhymes, and its examples are true of the lists" with test_tabs {
   tab = open_tab("/")
   tab.click("How to play")
   expect tab.is_visible(
@@ -26,4 +30,35 @@ test "the help gives the limit on rhymes, and its examples are true of the lists
   lexicon = english()
   expect lexicon.kinds_between("violin", "pin") == [:rhyme]
   expect lexicon.kinds_between("unicorn", "horn") == []
+}
+
+// Types each word at each step of a chain that has every kind of link.
+fn compare_reasons(lexicon: Frozen<Lexicon>, words: [Text], may_bounce: Bool) {
+  var night =
+    Night(lexicon, Plan { nag: "rent", earlier: [], dream: "comet" }, may_bounce: may_bounce)
+  var model = Model {
+    lexicon,
+    nag: "rent",
+    dream: "comet",
+    worries: ["rent"],
+    note: "",
+    may_bounce,
+  }
+
+  for link in [
+    via(:category, "cash"), via(:letter, "case"), via(:rhyme, "space"), via(:category, "comet"),
+  ] {
+    for word in words {
+      reason = complaint(problem_with(night, word), model.here(), word)
+      expect model.refusal(word) == if links_to(night, word).is_empty() { reason } else { none }
+    }
+
+    expect night.step(link) == :drifted(link)
+    model.step(link)
+  }
+}
+
+test "every known word that's refused gets the reason that the model gives" {
+  lexicon = Frozen.of(english())
+  compare_reasons(lexicon, lexicon.words(), each(false, true))
 }

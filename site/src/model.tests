@@ -59,6 +59,22 @@ pub fn Model.choices(self) -> List<Link> {
     .filter(link => link.kind != @chain.last()?.kind and link.to != @barred())
 }
 
+// What's said to a word that's typed and can't be tried. The lists have gaps, so a link that's
+// missing is put down to what the sleeper knows.
+pub fn Model.refusal(self, word: Str) -> Text? {
+  if @choices().any(link => link.to == word) { return none }
+  if word == @here() { return "You’re already thinking of {loud(word)}." }
+  if @barred() == word {
+    return "You’ve just come from {loud(word)}. Step back if you want to return to it."
+  }
+
+  if @kinds_linking(@here(), word) is [kind] {
+    return "{loud(word)} would be two {kind.name} links running. Use another kind first."
+  }
+
+  "The sleeper knows no letter, rhyme or category that links {loud(@here())} to {loud(word)}."
+}
+
 pub fn Model.causes(self, word: Str) -> List<Text> {
   @worries.filter(worry => @are_near(word, worry) and not (@chain.is_empty() and worry == @nag))
 }
