@@ -34,8 +34,11 @@ The brief left these open, and this is how they were decided.
 - If two words are linked in several ways, the player chooses which link to use.
 - A word that's unknown or unlinked is refused with a reason, and costs nothing.
 - The sleeper went to bed at eleven. A step takes 3 minutes, a hint ("Count a sheep") 10 and a jolt 25.
-- There are about 2,700 words and 59 categories, written by hand in site/src/words/. The rhymes follow
-  an American accent. A real word, rhyme or meaning that isn't listed there doesn't count.
+- The words and rhymes are fixed lists, written by hand in site/src/words/, with about 2,700 words and
+  59 categories. A real word, rhyme or meaning that isn't listed there doesn't count, and the page puts
+  that down to what the sleeper knows.
+- A rhyme goes by a word's main stress, in an American accent. So VIOLIN rhymes with PIN, but UNICORN
+  doesn't rhyme with HORN.
 - A night is made from its number, so it's the same for everyone who has the same words. There are 26
   pairs of a nagging thought and a dream, which then come round again with the earlier worries dealt
   afresh.

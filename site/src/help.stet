@@ -29,6 +29,9 @@ pub view Help(on.close) {
       }
     </ul>
     <p>
+      "The words and rhymes are fixed lists, and a rhyme goes by a word’s main stress. So VIOLIN rhymes with PIN, but UNICORN doesn’t rhyme with HORN."
+    </p>
+    <p>
       <strong class="warning-words">"Stay clear of the worries. "</strong>
       "A word that’s one link from a worry jolts you awake, and becomes a worry itself. You fall back along the chain to before the first word that’s too near it. The nagging thought is a worry too, as soon as you’ve left it."
     </p>
