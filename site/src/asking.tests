@@ -32,6 +32,18 @@ test "the help gives the limit on rhymes, and its examples are true of the lists
   expect lexicon.kinds_between("unicorn", "horn") == []
 }
 
+test "a word that isn't in the lists is put down to the game, and costs nothing" with test_tabs {
+  tab = open_tab("/")
+  drift_to(tab, "RUNT")
+  expect tab.texts(css("#refusal"))
+    == ["The sleeper doesn’t know “runt”. Not every word is in the game, so try another."]
+  drift_to(tab, "MOON")
+  expect tab.texts(css("#refusal"))
+    == ["The sleeper knows no letter, rhyme or category that links RENT to MOON."]
+  expect chain(tab) == "RENT" and tab.texts(css(".clock")) == ["11:00"]
+  expect not tab.has_text(css("body"), "straight back")
+}
+
 // Types each word at each step of a chain that has every kind of link.
 fn compare_reasons(lexicon: Frozen<Lexicon>, words: [Text], may_bounce: Bool) {
   var night =
