@@ -1,4 +1,5 @@
 // What the player is told when a typed word is refused.
+import random
 import test_tabs { css, open_tab }
 import ./entry { links_to, problem_with }
 import ./helpers { via }
@@ -73,4 +74,17 @@ fn compare_reasons(lexicon: Frozen<Lexicon>, words: [Text], may_bounce: Bool) {
 test "every known word that's refused gets the reason that the model gives" {
   lexicon = Frozen.of(english())
   compare_reasons(lexicon, lexicon.words(), each(false, true))
+}
+
+test "words that are a slip away from known ones get the model's reasons too" {
+  lexicon = Frozen.of(english())
+  var rng = random.new(1), slips = List<Text>()
+  for word in lexicon.words() {
+    at = rng.below(word.size)
+    stray = rng.choice(["a", "n", "s", "u", "é", "7", "-"]) else panic("the list isn't empty")
+    slips.push("{word[..at]}{stray}{word[at + rng.below(2)..]}")
+  }
+
+  expect slips.count(word => not lexicon.knows(word)) > 2000
+  compare_reasons(lexicon, slips, false)
 }

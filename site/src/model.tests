@@ -59,13 +59,17 @@ pub fn Model.choices(self) -> List<Link> {
     .filter(link => link.kind != @chain.last()?.kind and link.to != @barred())
 }
 
-// What's said to a word that's typed and can't be tried. The lists have gaps, so a link that's
-// missing is put down to what the sleeper knows.
+// What's said to a word that's typed and can't be tried. The lists have gaps, so a word or a link
+// that's missing is put down to what the sleeper knows.
 pub fn Model.refusal(self, word: Str) -> Text? {
   if @choices().any(link => link.to == word) { return none }
   if word == @here() { return "You’re already thinking of {loud(word)}." }
   if @barred() == word {
     return "You’ve just come from {loud(word)}. Step back if you want to return to it."
+  }
+
+  if not @lexicon.knows(word) {
+    return "The sleeper doesn’t know “{word}”. Not every word is in the game, so try another."
   }
 
   if @kinds_linking(@here(), word) is [kind] {

@@ -76,8 +76,10 @@ fn pick_a_word(tab: BrowserTab, edit model: Model, edit rng: random.Rng) {
 fn type_a_refused_word(tab: BrowserTab, model: Model, edit rng: random.Rng) {
   words = model.lexicon.links_from(model.here()).map(link => link.to) + model.worries
   refused = words.filter(word => not model.choices().any(link => link.to == word))
-  drift_to(tab, rng.choice(refused) else "zzz")
-  expect tab.texts(css("#refusal")) != [""]
+  for word in [rng.choice(refused) else "zzz", "{model.here()}ish"] {
+    drift_to(tab, word)
+    expect model.refusal(word) == tab.texts(css("#refusal")).join("")
+  }
 }
 
 fn try_to_bounce(tab: BrowserTab, model: Model) {
