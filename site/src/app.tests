@@ -39,7 +39,7 @@ test "a word that can't be used is explained, costs nothing, and stays to be cor
   for (typed, reason) in [
     ("", "Type a word that’s linked to REST, or pick one below."),
     ("rest", "You’re already thinking of REST."),
-    ("zzz", "The sleeper doesn’t know “zzz”. Short, everyday words work best."),
+    ("zzz", "The sleeper doesn’t know “zzz”. Not every word is in the game, so try another."),
     ("comet", "The sleeper knows no letter, rhyme or category that links REST to COMET."),
     ("rust", "RUST would be two letter links running. Use another kind first."),
   ] {

@@ -64,7 +64,7 @@ pub fn relation(lexicon: Lexicon, word: Str, other: Str, kind: Kind) -> Text {
 pub fn complaint(problem: Problem, here: Str, word: Str) -> Text {
   match problem {
     :blank => "Type a word that’s linked to {loud(here)}, or pick one below."
-    :unknown => "The sleeper doesn’t know “{word}”. Short, everyday words work best."
+    :unknown => "The sleeper doesn’t know “{word}”. Not every word is in the game, so try another."
     :same_word => "You’re already thinking of {loud(here)}."
     :just_left => "You’ve just come from {loud(word)}. Step back if you want to return to it."
     :unlinked => "The sleeper knows no letter, rhyme or category that links {loud(here)} to {loud(word)}."
