@@ -1,7 +1,7 @@
 // A step can't go straight back to the word before.
 import test_tabs { BrowserTab, css, open_tab }
 import ./helpers { bill_fragment }
-import ./player { chain, drift_to, follow_the_sheep, wish_for }
+import ./player { chain, drift_to, follow_the_sheep, says_bouncing_is_allowed, wish_for }
 
 with test_tabs
 
@@ -112,6 +112,34 @@ test "an old link that needs a bounce still opens, and its night can be won on e
   expect_barred(tab, "rent")
 }
 
+test "that night says so at every step, but its dream and a fresh night don't" {
+  tab = open_tab("/#{bill_fragment}")
+  tab.click("Play this night")
+  expect says_bouncing_is_allowed(tab)
+  for word in "bank back palm balm palm".words() {
+    drift_to(tab, word)
+    expect says_bouncing_is_allowed(tab)
+  }
+
+  tab.reload()
+  expect chain(tab) == "BILL BANK BACK PALM BALM PALM" and says_bouncing_is_allowed(tab)
+  drift_to(tab, "island")
+  expect tab.count(css(".dreamscape")) == 1 and not says_bouncing_is_allowed(tab)
+  tab.click("Try this night again")
+  expect says_bouncing_is_allowed(tab)
+  tab.click("Fresh night")
+  expect tab.is_visible("Night 1") and not says_bouncing_is_allowed(tab)
+}
+
+test "the line that says so fits a small phone" {
+  set_time_limit(120s)
+  tab = open_tab("/#{bill_fragment}")
+  tab.resize(320, 600)
+  tab.click("Play this night")
+  expect says_bouncing_is_allowed(tab) and not tab.overflows_horizontally(css("html"))
+  expect not tab.overflows_horizontally(css(".old-rule"))
+}
+
 test "any other old link takes the new rule, and its sheep find a way without bouncing" {
   // Under the old rule, they went by HAWK, PARROT, CARROT and PARROT.
   fragment = "night=eyJlZGl0aW9uIjoxLCJwbGFuIjp7Im5hZyI6ImNoYWxrIiwiZWFybGllciI6WyJjb3VnaCIs"
@@ -180,6 +208,28 @@ test "an unfinished night that has bounced is finished by the old rule, and trie
   expect_barred(tab, "rent")
   tab.click("Dream journal")
   expect tab.texts(css(".entry strong")) == ["{words} LAMP SPARK DARK COMET".replace(" ", " → ")]
+}
+
+test "an unfinished night opens with the line only if it has bounced" {
+  (steps, words, has_line) = each(
+    ("cash:category dash:rhyme lash:letter dash:rhyme", "RENT CASH DASH LASH DASH", true),
+    ("cash:category dash:rhyme", "RENT CASH DASH", false),
+  )
+
+  tab = open_old_night(first_night, steps)
+  expect chain(tab) == words and says_bouncing_is_allowed(tab) == has_line
+}
+
+test "the line stays at a dead end and after a jolt, and goes once the night is lost" {
+  tab = open_old_night(first_night, "tent:letter rent:rhyme")
+  tab.click("Step back")
+  drift_to(tab, "wallet")
+  expect tab.is_visible("no way on") and says_bouncing_is_allowed(tab)
+  tab.click("Step back")
+  drift_to(tab, "rant")
+  expect tab.count(css(".jolt")) == 1 and says_bouncing_is_allowed(tab)
+  drift_to(tab, "fee ski sky")
+  expect tab.is_visible("No sleep tonight") and not says_bouncing_is_allowed(tab)
 }
 
 test "an unfinished night isn't lost or made longer by the new rule" {

@@ -11,6 +11,10 @@ pub fn drift_to(tab: BrowserTab, words: Str) {
 // The words of the chain, as the page shows them.
 pub fn chain(tab: BrowserTab) -> Text { tab.texts(css(".trail .word:not(.goal)")).join(" ") }
 
+pub fn says_bouncing_is_allowed(tab: BrowserTab) -> Bool {
+  tab.is_visible("Tonight you may go straight back, since this night is older than that rule.")
+}
+
 // Makes tonight the mortgage night, as this release saves it. It has to be read like this for good.
 pub fn store_mortgage_night(tab: BrowserTab, left: Int = 1) {
   plan = `"plan":{"nag":"mortgage","earlier":["lie","roof"],"dream":"comet"}`
