@@ -13,6 +13,7 @@ pub data Screen {
   connections: List<Text> = [],
   aftermath: List<Text> = [],
   note: List<Text> = [],
+  allows_bouncing: Bool = false,
   is_lost: Bool = false,
   figures: List<Text> = [],
   clock: Text,
@@ -188,6 +189,7 @@ pub fn Model.screen(self) -> Screen {
     screen.clock = "6:00"
   }
 
+  screen.allows_bouncing = @may_bounce and not screen.is_lost
   screen
 }
 

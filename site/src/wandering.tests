@@ -5,7 +5,7 @@ import ./lexicon { Kind, Lexicon, Link, english }
 import ./model { Model, Screen }
 import ./night { Plan }
 import ./own { OwnNight }
-import ./player { drift_to, wish_for }
+import ./player { drift_to, says_bouncing_is_allowed, wish_for }
 import ./sending { fragment_for }
 
 with test_tabs
@@ -37,6 +37,7 @@ fn read_screen(tab: BrowserTab) -> Screen {
     connections: tab.texts(css(".connection")),
     aftermath: tab.texts(css(".aftermath")),
     note: tab.texts(css(".note")),
+    allows_bouncing: says_bouncing_is_allowed(tab),
     is_lost: tab.is_visible("No sleep tonight"),
     figures: tab.texts(css(".asleep dd")),
     clock: tab.texts(css(".clock")).join(""),
