@@ -78,8 +78,10 @@ rule on this page:
 - An own night that needs a bounce to be won at its length allows them, so that every old link still
   opens. About one Long night in twenty that the last release made is like that, and no new one is.
 
-"How to play" says so in such a night. "Try this night again" takes the new rule, except in that last
-kind. Each number still has the night that it always had.
+While a night is being played, its screen says that going straight back is allowed exactly when it is.
+A dream or a lost night doesn't have that line. "How to play" says so too in such a night. "Try this
+night again" takes the new rule, except in that last kind. Each number still has the night that it
+always had.
 
 ### Your own night
 

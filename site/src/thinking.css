@@ -23,6 +23,7 @@
 .premise { max-width: 38rem; margin: auto auto 0; font: italic 1.25rem/1.4 var(--font-heading); text-align: center }
 .premise + .focus { margin-top: 0 }
 .aim { display: block; max-width: 40rem; margin: 0.5rem auto 0; font-size: 0.9rem }
+.old-rule { color: var(--gold); font-size: 0.9rem; text-align: center }
 
 @keyframes surface { from { opacity: 0; translate: 0 0.2em; filter: blur(6px) } }
 

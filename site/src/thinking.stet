@@ -50,6 +50,11 @@ pub view Thinking() {
           </span>
         }
       </p>
+      if state.night.mind.may_bounce {
+        <p class="old-rule">
+          "Tonight you may go straight back, since this night is older than that rule."
+        </p>
+      }
       <WordField/>
       <Lanes/>
     }
