@@ -24,3 +24,38 @@ test "a jolt sits the sleeper up, and a lost night ends at dawn" {
   drift_to(tab, "fee ski sky")
   expect scene(tab) == "The sleeper is still up at dawn. The clock says 6:00."
 }
+
+test "a lost night runs on to 6:00, or shows when it was lost if that was later" {
+  set_time_limit(120s)
+  (jolts, time) = each((0, "6:00"), (15, "6:00"), (16, "6:11"), (18, "7:01"), (30, "12:01"))
+  tab = open_tab("/")
+  drift_to(tab, "rant ".repeat(jolts) + "fee ski sky")
+  for _ in 0..2 {
+    expect tab.texts(css(".clock")) == [time]
+    expect scene(tab) == "The sleeper is still up at dawn. The clock says {time}."
+    tab.reload()
+  }
+}
+
+test "a move from a tab that hasn't heard of the loss doesn't change that time" {
+  set_time_limit(120s)
+  (jolts, time) = each((15, "6:00"), (18, "7:01"))
+  tab = open_tab("/")
+  drift_to(tab, "rant ".repeat(jolts) + "fee ski")
+  behind = tab.stored(:unsent, "bedtimes")
+  drift_to(tab, "sky")
+  for word in ["sky", "snow"] {
+    lost = tab.stored(:unsent, "bedtimes")
+    tab.store(:unsent, "bedtimes", behind)
+    tab.store(:unsent, "bedtimes", lost, is_heard: false)
+    drift_to(tab, word)
+    expect tab.stored(:unsent, "bedtimes") != lost
+    expect tab.is_visible("No sleep tonight") and tab.texts(css(".clock")) == [time]
+  }
+}
+
+test "a night that's won after dawn shows when it was won" {
+  tab = open_tab("/")
+  drift_to(tab, "rant ".repeat(18) + "cash case space comet")
+  expect tab.has_text(css(".asleep h2"), "Asleep at 6:42,") and tab.texts(css(".clock")) == ["6:42"]
+}
