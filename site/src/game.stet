@@ -4,7 +4,7 @@ import json { Json }
 import ./dealing { NightNumber }
 import ./editions { Edition }
 import ./lexicon { Lexicon, Link }
-import ./night { Jolt, Night, Plan }
+import ./night { Jolt, Night, Outlook, Plan }
 import ./own { Length, OwnNight }
 import ./routes { place_at }
 
@@ -53,6 +53,7 @@ pub type Event =
 const minutes_for_step = 3
 const minutes_for_sheep = 10
 const minutes_for_jolt = 25
+const minutes_to_dawn = 7 * 60
 
 pub type Game {
   pub readonly title: Title,
@@ -155,8 +156,16 @@ pub fn Game.is_like(self, other: Game) -> Bool {
     and @night.is_asleep() == other.night.is_asleep()
 }
 
-// What the bedside clock says. The sleeper went to bed at eleven.
-pub fn Game.clock(self) -> Text {
-  hour = (10 + @minutes_awake / 60) % 12 + 1
-  "{hour}:{(@minutes_awake % 60).zero_pad(2)}"
+// The time of the latest move.
+pub fn Game.clock(self) -> Text { time_after(@minutes_awake) }
+
+// The sleeper went to bed at eleven.
+pub fn time_after(minutes: Int) -> Text {
+  hour = (10 + minutes / 60) % 12 + 1
+  "{hour}:{(minutes % 60).zero_pad(2)}"
+}
+
+// How far the bedside clock has gone, given the game's outlook.
+pub fn bedside_minutes(game: Game, outlook: Outlook) -> Int {
+  if outlook is :cut_off { minutes_to_dawn } else { game.minutes_awake }
 }

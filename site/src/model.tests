@@ -186,7 +186,7 @@ pub fn Model.screen(self) -> Screen {
     screen.note = ["{@note} There’s no calm way on from here, so step back."]
   } else {
     screen.is_lost = true
-    screen.clock = "6:00"
+    if minutes < (12 + 6) * 60 { screen.clock = "6:00" }
   }
 
   screen.allows_bouncing = @may_bounce and not screen.is_lost

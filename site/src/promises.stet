@@ -3,7 +3,7 @@
 import ./dealing { best_route }
 import ./editions { Editions }
 import ./entry { links_to, problem_with }
-import ./game { Game, Move, Record, replay }
+import ./game { Game, Move, Record, bedside_minutes, replay }
 import ./lexicon { Kind, Lexicon, Link }
 import ./night { Jolt, Night }
 import ./own { OwnNight }
@@ -67,6 +67,26 @@ pub proof fn saving_a_move_makes_it(
     if replay(lexicon, was).night.is_asleep() {
       identical(replay(lexicon, now), replay(lexicon, was))
     }
+  }
+}
+
+// What the bedside clock shows of a saved night, in minutes since bedtime.
+spec fn on_the_clock(lexicon: Frozen<Lexicon>, record: Record) -> Int {
+  game = replay(lexicon, record)
+  bedside_minutes(game, game.night.outlook())
+}
+
+// No move turns it back, whichever tab made it.
+pub proof fn the_clock_never_goes_back(
+  lexicon: Frozen<Lexicon>,
+  was: Record,
+  now: Record,
+  move: Move,
+) {
+  require now.title() == was.title() and now.plan == was.plan and now.moves == was.moves + [move]
+  require now.may_bounce == was.may_bounce
+  claim if Game.new(lexicon, was) returns _ {
+    on_the_clock(lexicon, was) <= on_the_clock(lexicon, now)
   }
 }
 

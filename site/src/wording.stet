@@ -67,7 +67,8 @@ pub fn complaint(problem: Problem, here: Str, word: Str) -> Text {
     :unknown => "The sleeper doesn’t know “{word}”. Not every word is in the game, so try another."
     :same_word => "You’re already thinking of {loud(here)}."
     :just_left => "You’ve just come from {loud(word)}. Step back if you want to return to it."
-    :unlinked => "The sleeper knows no letter, rhyme or category that links {loud(here)} to {loud(word)}."
+    :unlinked =>
+      "The sleeper knows no letter, rhyme or category that links {loud(here)} to {loud(word)}."
     :just_used(kind) =>
       "{loud(word)} would be two {kind.name} links running. Use another kind first."
   }
