@@ -54,7 +54,8 @@ The owner settled these.
   this one. What's won in it after that, in a tab left open or after a rollback, isn't added.
 - A dream that was won must stay in the journal, whatever rules change later. Editions cover only the
   words, so whoever changes a rule of play has to keep the old one for the nights that were played by it.
-- Every lost night runs on to dawn, with the clock at 6:00, and that includes own nights.
+- The clock never goes back during a night. A lost night runs on to 6:00 if it was lost before then, and
+  otherwise shows the time at which it was lost. That includes own nights.
 
 ### No bouncing straight back
 
@@ -147,6 +148,8 @@ A route is a way to the dream with no jolt, and with no bounce unless it's an ol
 - After a step, the page is given that very step to describe, with its link and the word that it left.
   If the step jolts, it's given that very jolt.
 - A step takes 3 minutes, a hint 10 and a jolt 25. Stepping back takes none, and drops just one word.
+- No move turns the bedside clock back. It has the time of the latest move, until one loses the night.
+  Then it has that move's time or 6:00, whichever is later, even if a tab that's behind makes more moves.
 - No move changes a night that has been won.
 - The reason that's picked for refusing a typed word is a true one, and the links that are offered for a
   typed word all lead to it.
@@ -185,6 +188,7 @@ A route is a way to the dream with no jolt, and with no bounce unless it's an ol
 
 - They're about the rules, and not the screen. What the page draws is only tested, and so is turning
   the minutes into the time on the clock.
+- That the clock never goes back is proved for chains and routes of up to 2^48 links in all.
 - The way from storage to the rules is only tested: that the diary is really stored and read back, and
   that tonight and each dream in the journal are replayed from all their saved moves. If storage is
   full, the page says so, and a reload loses the moves that it couldn't save.
@@ -249,6 +253,7 @@ Links name their edition, so none can ever be dropped.
 | stories, dealing | How a night is made |
 | own, making, maze, sending | An own night's rules, the quick search that finds one, and its link |
 | game, entry, thoughts | Replaying a night, reading a typed word, and choosing words to offer |
+| clock | What the bedside clock shows, in a lost night too |
 | wording, telling, pictures, layout | What's said and drawn, as plain functions |
 | diary, state, saving | The saved value, what follows from it, and what's said if it can't be used |
 | model.tests, wandering.tests | A plain model of a night, and the random play that's compared with it |

@@ -31,11 +31,11 @@ pub view Bedroom() {
     class="bedroom {@mood.name}"
     viewBox="0 0 400 370"
     role="img"
-    aria-label="{@mood.description}. The clock says {state.clock}."
+    aria-label="{@mood.description}. The clock says {state.bedside_time}."
   >
     <ellipse cx="200" cy="352" rx="200" ry="16" fill="#090b26"/>
     <NightWindow/>
-    <Nightstand clock={state.clock}/>
+    <Nightstand clock={state.bedside_time}/>
     <rect x="288" y="185" width="18" height="168" rx="9" fill="#6b4a72"/>
     <rect x="22" y="278" width="270" height="36" rx="10" fill="#b9b6e6"/>
     <rect

@@ -4,7 +4,7 @@ import json { Json }
 import ./dealing { NightNumber }
 import ./editions { Edition }
 import ./lexicon { Lexicon, Link }
-import ./night { Jolt, Night, Outlook, Plan }
+import ./night { Jolt, Night, Plan }
 import ./own { Length, OwnNight }
 import ./routes { place_at }
 
@@ -53,7 +53,6 @@ pub type Event =
 const minutes_for_step = 3
 const minutes_for_sheep = 10
 const minutes_for_jolt = 25
-const minutes_to_dawn = 7 * 60
 
 pub type Game {
   pub readonly title: Title,
@@ -163,9 +162,4 @@ pub fn Game.clock(self) -> Text { time_after(@minutes_awake) }
 pub fn time_after(minutes: Int) -> Text {
   hour = (10 + minutes / 60) % 12 + 1
   "{hour}:{(minutes % 60).zero_pad(2)}"
-}
-
-// How far the bedside clock has gone, given the game's outlook.
-pub fn bedside_minutes(game: Game, outlook: Outlook) -> Int {
-  if outlook is :cut_off { minutes_to_dawn } else { game.minutes_awake }
 }

@@ -1,9 +1,10 @@
 // What the page knows. Only the moves are stored, and everything else follows from them.
 import storage
+import ./clock { bedside_minutes }
 import ./dealing { best_route }
 import ./diary { Diary, fresh_night, game_of }
 import ./editions { english_editions }
-import ./game { Game, Move, Record, Title, bedside_minutes, time_after }
+import ./game { Game, Move, Record, Title, time_after }
 import ./lexicon { Link }
 import ./making { Wish, make_night }
 import ./own { OwnNight }
@@ -41,7 +42,7 @@ pub live night = @played.night
 pub live words = @night.mind.lexicon
 pub live newest_words = @editions.current
 pub live outlook = @night.outlook()
-pub live clock = time_after(bedside_minutes(@played, @outlook))
+pub live bedside_time = time_after(bedside_minutes(@tonight, @played, @outlook))
 
 pub live hint = if @played.latest is :counted_sheep and @outlook is :drifting(route) {
   route.first()
