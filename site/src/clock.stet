@@ -70,18 +70,16 @@ pub proof fn the_clock_stops_at_dawn_or_at_the_loss(
   if bedside(lexicon, was) is some(before)
       and bedside(lexicon, now) is some(after)
       and after.outlook is :cut_off {
-    prove identical(before.game.night.mind.lexicon, lexicon)
     prove identical(after.game.night.mind.lexicon, lexicon)
     spec count = moves_until_lost(lexicon, now)
     prove outlook_before(lexicon, now, now.moves.size) == before.outlook
+
+    // If it was lost already, both records were lost by the same move.
     if before.outlook is :cut_off {
       spec earlier = moves_until_lost(lexicon, was)
-      prove count <= was.moves.size
       prove outlook_before(lexicon, now, count) == outlook_before(lexicon, was, count)
       prove outlook_before(lexicon, now, earlier) == outlook_before(lexicon, was, earlier)
       prove count == earlier
-    } else {
-      prove count == now.moves.size
     }
   }
 }
