@@ -1,5 +1,6 @@
 #!/usr/bin/env node
-// Measures buttons' text against the pixels behind it, on the built site. A page test can't read colors.
+// Goes round the built site, and measures each button's text against what's drawn behind it. A page
+// test can't read colors.
 import assert from "node:assert/strict"
 import { withBrowser } from "./support/browser.mjs"
 
@@ -39,16 +40,17 @@ async function contrastsIn(picture) {
   return found
 }
 
-// Gives a line for each state in which the button with this text is too faint.
+// Gives a line for each button on show that's too faint in some state. One of them has to be `text`.
 async function faults(tab, text) {
+  await see(tab, text)
   const { root } = await tab.send("DOM.getDocument")
   const { nodeIds } = await tab.send("DOM.querySelectorAll", { nodeId: root.nodeId, selector: "button" })
   const lines = []
   for (const [state, forcedPseudoClasses] of Object.entries(states)) {
     await Promise.all(nodeIds.map(nodeId => tab.send("CSS.forcePseudoState", { nodeId, forcedPseudoClasses })))
     const { data } = await tab.send("Page.captureScreenshot", { optimizeForSpeed: true })
-    const measured = (await tab.run(contrastsIn, data)).filter(it => it.text === text)
-    assert(measured.length > 0, `"${text}" wasn't measured`)
+    const measured = await tab.run(contrastsIn, data)
+    assert(measured.some(it => it.text === text), `"${text}" wasn't measured`)
     for (const it of measured.filter(it => it.contrast < leastContrast)) {
       lines.push(`"${it.text}", ${state}: ${it.contrast.toFixed(2)} to 1`)
     }
@@ -56,10 +58,12 @@ async function faults(tab, text) {
   return lines
 }
 
-async function openGame(openTab) {
+async function openGame(openTab, scheme) {
   const tab = await openTab(async send => {
-    await send("Emulation.setDeviceMetricsOverride", { width: 1280, height: 900, deviceScaleFactor: 1, mobile: false })
-    await send("Emulation.setEmulatedMedia", { features: [{ name: "prefers-reduced-motion", value: "reduce" }] })
+    await send("Emulation.setDeviceMetricsOverride", { width: 1280, height: 1000, deviceScaleFactor: 1, mobile: false })
+    await send("Emulation.setEmulatedMedia", {
+      features: [{ name: "prefers-reduced-motion", value: "reduce" }, { name: "prefers-color-scheme", value: scheme }],
+    })
   })
   await tab.send("DOM.enable")
   await tab.send("CSS.enable")
@@ -85,15 +89,49 @@ const press = (tab, label) => tab.until(label => {
   return button !== undefined
 }, label)
 
-await withBrowser(async openTab => {
-  const tab = await openGame(openTab)
+async function drift(tab, words) {
+  for (const word of words.split(" ")) {
+    await tab.until(() => document.querySelector("#next-word")?.value === "")
+    await tab.run(() => document.querySelector("#next-word").focus())
+    await tab.send("Input.insertText", { text: word })
+    await see(tab, "Drift by")
+    await tab.run(() => document.querySelector(".word-field").requestSubmit())
+  }
+}
+
+async function tour(tab) {
+  const found = []
+  const look = async text => found.push(...await faults(tab, text))
+  async function visit(opener, closer) {
+    await press(tab, opener)
+    await look(closer)
+    await press(tab, closer)
+  }
+
+  await look("Count a sheep")
+  await drift(tab, "fee")
+  await visit("Fresh night", "Keep drifting")
+  await drift(tab, "ski sky")
+  await look("Try this night again")
+  await press(tab, "Try this night again")
+  await drift(tab, "cash case space comet")
+  await look("Copy the dream")
+  await visit("Dream journal", "Back to bed")
+  await visit("Your own night", "Cancel")
+  await press(tab, "Try this night again")
+  await see(tab, "Count a sheep")
+
   await fillStorage(tab)
-  await tab.run(() => document.querySelector("#next-word").focus())
-  await tab.send("Input.insertText", { text: "cash" })
-  await press(tab, "Drift by category")
-  await see(tab, "couldn't be saved")
-  const found = await faults(tab, "Dismiss")
+  await drift(tab, "cash")
+  await look("Dismiss")
+  await visit("How to play", "Back to bed")
   await press(tab, "Dismiss")
   await tab.until(() => !document.body.innerText.includes("couldn't be saved"))
-  assert.deepEqual(found, [])
+  return found
+}
+
+await withBrowser(async openTab => {
+  for (const scheme of ["light", "dark"]) {
+    assert.deepEqual({ [scheme]: await tour(await openGame(openTab, scheme)) }, { [scheme]: [] })
+  }
 })
