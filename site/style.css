@@ -30,8 +30,9 @@ body {
 h1, h2, h3 { margin: 0; font-family: var(--font-heading); font-weight: 500 }
 p { margin: 0 }
 
-button:not(.primary, .ghost, .link, .plain) { border-color: var(--line); background: #2c3072 }
-button:not(.primary, .ghost, .link, .plain):hover { background: #393d88 }
+/* Stet's own notices are dark on light, so their buttons can't have this fill. */
+button:not(.primary, .ghost, .link, .plain, :where(#notices *)) { border-color: var(--line); background: #2c3072 }
+button:not(.primary, .ghost, .link, .plain, :where(#notices *)):hover { background: #393d88 }
 
 button.ghost:hover { background: rgb(255 255 255 / 0.07) }
 

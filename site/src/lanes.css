@@ -46,6 +46,7 @@ p { margin-top: 2rem; color: var(--faint); font-size: 0.9rem; font-style: italic
 .thought:hover { border-color: var(--tone); background: color-mix(in srgb, var(--tone) 22%, var(--panel)) }
 .thought span { font: 500 clamp(0.85rem, 1.35vw, 1.05rem)/1.3 var(--font-heading); letter-spacing: 0.06em; white-space: nowrap }
 .thought small { color: var(--faint); font-size: 0.7rem; line-height: 1.15 }
+.thought:hover small { color: var(--ink) }
 .hinted { border-color: white; box-shadow: 0 0 1rem rgb(255 255 255 / 0.4) }
 .dream { border-color: var(--gold); color: var(--gold); box-shadow: 0 0 1.4rem rgb(255 223 142 / 0.45) }
 
