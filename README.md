@@ -56,6 +56,8 @@ The owner settled these.
   words, so whoever changes a rule of play has to keep the old one for the nights that were played by it.
 - The clock never goes back during a night. A lost night runs on to 6:00 if it was lost before then, and
   otherwise shows the time at which it was lost. That includes own nights.
+- There's no second edition of the words for now. The longest lane words may overhang their buttons at
+  320 pixels.
 
 ### No bouncing straight back
 
@@ -223,9 +225,15 @@ A route is a way to the dream with no jolt, and with no bounce unless it's an ol
   refused.
 - All that the page shows. One test plays 12 nights at random, and two play own nights. After every
   move they compare the page with a plain model: the chain, each link's name, the worries, each
-  connection of a jolt, the words that it shook off, the links still to go, the clock, and whether the
-  night is lost or won. The first fails unless it has met a win, a loss, a dead end and several kinds of
-  jolt. The dream's picture and story are read back for a few fixed chains.
+  connection of a jolt, the words that it shook off, the links still to go, the clock, whether it says
+  that going straight back is allowed, and whether the night is lost or won. The first fails unless it
+  has met a win, a loss, a dead end and several kinds of jolt. The dream's picture and story, and the
+  clock of a night that's lost after 6:00, are read back for a few fixed chains.
+- The words in which a typed word is refused. They're compared with the model's for every known word,
+  and for a slip of each, at four places in a chain.
+- That a button's text has a contrast of at least 4.5 to 1, also when it's hovered over or has the focus.
+  test/contrast.mjs measures the built site in Chromium, since a page test can't read colors. It goes
+  round the main screens, four dialogs and the notice that a move couldn't be saved.
 - Saving. A night is stored as its moves and replayed through the rules. Tests cover a reload, two
   tabs, full storage, and saved text that's damaged or forged. If that text can't be read at all, the
   page says so before the player goes on without it. The text is kept, but the page can't restore it.

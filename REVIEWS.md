@@ -1,5 +1,7 @@
 # Reviews
 
+The owner has answered the questions in both reviews of 2027-01-09. README.md has what holds today.
+
 ## 2027-01-09, at 718ad64: no bug found
 
 All of this was tried on the built site in Chromium, except the sweep of new words.
