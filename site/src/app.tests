@@ -2,6 +2,7 @@ import random
 import test_tabs { BrowserTab, css, open_tab, wait }
 import ./lexicon { Kind, Lexicon, english }
 import ./player { chain, drift_to }
+import ./shelves { SavedNight, store_diary, store_night }
 
 with test_tabs
 
@@ -62,7 +63,7 @@ test "the night is still there after a reload, and is the same in another tab" {
 
 test "the game goes on when nothing can be saved, or what was saved is damaged" {
   tab = open_tab("/")
-  tab.store(:unsent, "bedtimes", `{"tonight":{"number":0`)
+  store_diary(tab, `{"tonight":{"number":0`)
   tab.reload()
   tab.set_storage_full(true)
   drift_to(tab, "tent camp")
@@ -71,13 +72,7 @@ test "the game goes on when nothing can be saved, or what was saved is damaged" 
 
 test "a saved chain that breaks the rules isn't believed" {
   tab = open_tab("/")
-  plan = `{"nag":"rent","earlier":[],"dream":"comet"}`
-  moves = `[{"step":{"to":"tent","kind":"rhyme"}},{"step":{"to":"comet","kind":"category"}}]`
-  tab.store(
-    :unsent,
-    "bedtimes",
-    `{"tonight":{"number":1,"plan":` + plan + `,"moves":` + moves + `}}`,
-  )
+  store_night(tab, SavedNight { earlier: [], moves: "tent:rhyme comet:category" })
   expect chain(tab) == "RENT TENT" and tab.count(css(".dreamscape")) == 0
 }
 
@@ -149,15 +144,14 @@ test "each screen fits a small phone, and a jolt is brought into view" {
 test "a saved night that could never have been dealt is still shown, and can be left" {
   set_time_limit(120s)
   tab = open_tab("/")
-  for (plan, heading) in [
-    (`{"nag":"","earlier":[""],"dream":""}`, "Asleep at 11:00"),
-    (`{"nag":"çà","earlier":[],"dream":"çà"}`, "Asleep at 11:00"),
-    (`{"nag":"çà","earlier":["zzz"],"dream":"comet"}`, "No sleep tonight"),
-    (`{"nag":"rent","earlier":["rent","rent"],"dream":"zzz"}`, "No sleep tonight"),
+  for (night, heading) in [
+    (SavedNight { nag: "", earlier: [""], dream: "" }, "Asleep at 11:00"),
+    (SavedNight { nag: "çà", earlier: [], dream: "çà" }, "Asleep at 11:00"),
+    (SavedNight { nag: "çà", earlier: ["zzz"] }, "No sleep tonight"),
+    (SavedNight { earlier: ["rent", "rent"], dream: "zzz" }, "No sleep tonight"),
   ] {
-    for (edition, shown) in [("1", heading), ("99", "Tonight has newer words")] {
-      record = `{"number":1,"edition":` + edition + `,"plan":` + plan + `}`
-      tab.store(:unsent, "bedtimes", `{"tonight":` + record + `}`)
+    for (edition, shown) in [(1, heading), (99, "Tonight has newer words")] {
+      store_night(tab, SavedNight { ..night, edition })
       expect tab.has_text(css("main"), shown)
       tab.click("Start a fresh night")
       expect tab.is_visible("Night 2") and chain(tab) == "LEAK"

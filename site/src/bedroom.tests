@@ -1,5 +1,6 @@
 import test_tabs { BrowserTab, css, open_tab }
 import ./player { drift_to }
+import ./shelves { store_diary, stored_diary }
 
 with test_tabs
 
@@ -42,14 +43,14 @@ test "a move from a tab that hasn't heard of the loss doesn't change that time" 
   (jolts, time) = each((15, "6:00"), (18, "7:01"))
   tab = open_tab("/")
   drift_to(tab, "rant ".repeat(jolts) + "fee ski")
-  behind = tab.stored(:unsent, "bedtimes")
+  behind = stored_diary(tab)
   drift_to(tab, "sky")
   for word in ["sky", "snow"] {
-    lost = tab.stored(:unsent, "bedtimes")
-    tab.store(:unsent, "bedtimes", behind)
-    tab.store(:unsent, "bedtimes", lost, is_heard: false)
+    lost = stored_diary(tab)
+    store_diary(tab, behind)
+    store_diary(tab, lost, is_heard: false)
     drift_to(tab, word)
-    expect tab.stored(:unsent, "bedtimes") != lost
+    expect stored_diary(tab) != lost
     expect tab.is_visible("No sleep tonight") and tab.texts(css(".clock")) == [time]
   }
 }

@@ -2,6 +2,7 @@
 import test_tabs { BrowserTab, css, open_tab }
 import ./helpers { bill_fragment }
 import ./player { chain, drift_to, follow_the_sheep, says_bouncing_is_allowed, wish_for }
+import ./shelves { SavedNight, before_bounce_rule, store_diary, store_night, stored_diary }
 
 with test_tabs
 
@@ -12,14 +13,13 @@ fn lane(tab: BrowserTab, kind: Str) -> Text {
 }
 
 fn expect_barred(tab: BrowserTab, typed: Str) {
-  before = (chain(tab), clock(tab), tab.texts(css(".worries")), tab.stored(:unsent, "bedtimes"))
+  before = (chain(tab), clock(tab), tab.texts(css(".worries")), stored_diary(tab))
   tab.type("Next word", typed)
   tab.click("Drift")
   word = typed.trim().upper_ascii()
   expect tab.texts(css("#refusal"))
     == ["You’ve just come from {word}. Step back if you want to return to it."]
-  expect (chain(tab), clock(tab), tab.texts(css(".worries")), tab.stored(:unsent, "bedtimes"))
-    == before
+  expect (chain(tab), clock(tab), tab.texts(css(".worries")), stored_diary(tab)) == before
 }
 
 test "the word before is refused at no cost, and isn't in its lane" {
@@ -76,12 +76,12 @@ test "after a jolt, it's the word before the one that the player fell back to" {
 test "a tab that's behind can't bounce either" {
   tab = open_tab("/")
   drift_to(tab, "tent camp lamp")
-  ahead = tab.stored(:unsent, "bedtimes")
+  ahead = stored_diary(tab)
 
   // CAMP rhymes with this tab's word, and it hasn't heard that another tab has gone back to LAMP.
   drift_to(tab, "damp ramp")
   expect tab.is_visible("camp by rhyme")
-  tab.store(:unsent, "bedtimes", ahead, is_heard: false)
+  store_diary(tab, ahead, is_heard: false)
   tab.click("camp by rhyme")
   expect chain(tab) == "RENT TENT CAMP LAMP" and clock(tab) == "11:09"
 }
@@ -154,18 +154,10 @@ test "any other old link takes the new rule, and its sheep find a way without bo
   expect tab.texts(css(".vision .name")).join(" ") == "CHALK HAWK QUAIL PALE PALM HAMMOCK"
 }
 
-const first_night = `"plan":{"nag":"rent","earlier":["lie","roof"],"dream":"comet"}`
-
-// Opens a night as the last release left it. Its steps are written as "tent:letter camp:category".
-fn open_old_night(night: Str, steps: Str) -> BrowserTab {
-  moves =
-    steps.words().list().map(step => `{"step":{"to":"` + step.replace(":", `","kind":"`) + `"}}`)
+// Opens a night that was left unfinished while a step could still go straight back.
+fn open_old_night(night: SavedNight) -> BrowserTab {
   tab = open_tab("/")
-  tab.store(
-    :unsent,
-    "nights",
-    `{"tonight":{"number":1,` + "{night},\"moves\":[{moves.join(",")}]" + `}}`,
-  )
+  store_night(tab, night, shelf: before_bounce_rule)
   tab
 }
 
@@ -177,7 +169,7 @@ fn help_allows_bouncing(tab: BrowserTab) -> Bool {
 }
 
 test "an unfinished night that hasn't bounced takes the new rule at once, and keeps it" {
-  tab = open_old_night(first_night, "tent:letter camp:category lamp:letter")
+  tab = open_old_night(SavedNight { moves: "tent:letter camp:category lamp:letter" })
   expect_barred(tab, "camp")
   expect chain(tab) == "RENT TENT CAMP LAMP" and clock(tab) == "11:09"
   drift_to(tab, "damp")
@@ -187,20 +179,19 @@ test "an unfinished night that hasn't bounced takes the new rule at once, and ke
 }
 
 test "an own night that the last release saved takes the new rule too" {
-  plan = `"plan":{"nag":"mortgage","earlier":["lie","roof"],"dream":"comet"}`
-  tab = open_old_night(plan + `,"own":{"category":"money","length":"ordinary"}`, "")
+  tab = open_old_night(SavedNight { nag: "mortgage", category: "money", length: "ordinary" })
   expect tab.texts(css(".trail span")) == ["MORTGAGE", "4 links away", "COMET"]
   drift_to(tab, "cash")
   expect_barred(tab, "mortgage")
 }
 
 test "an unfinished night that has bounced is finished by the old rule, and tried again by the new" {
-  (steps, words, time) = each(
+  (moves, words, time) = each(
     ("tent:letter camp:category lamp:letter camp:rhyme", "RENT TENT CAMP LAMP CAMP", "11:12"),
     ("tent:letter rent:rhyme camp:category", "RENT TENT CAMP", "11:31"),
   )
 
-  tab = open_old_night(first_night, steps)
+  tab = open_old_night(SavedNight { moves })
   expect chain(tab) == words and clock(tab) == time and help_allows_bouncing(tab)
   drift_to(tab, "lamp spark dark comet")
   tab.click("Try this night again")
@@ -211,17 +202,17 @@ test "an unfinished night that has bounced is finished by the old rule, and trie
 }
 
 test "an unfinished night opens with the line only if it has bounced" {
-  (steps, words, has_line) = each(
+  (moves, words, has_line) = each(
     ("cash:category dash:rhyme lash:letter dash:rhyme", "RENT CASH DASH LASH DASH", true),
     ("cash:category dash:rhyme", "RENT CASH DASH", false),
   )
 
-  tab = open_old_night(first_night, steps)
+  tab = open_old_night(SavedNight { moves })
   expect chain(tab) == words and says_bouncing_is_allowed(tab) == has_line
 }
 
 test "the line stays at a dead end and after a jolt, and goes once the night is lost" {
-  tab = open_old_night(first_night, "tent:letter rent:rhyme")
+  tab = open_old_night(SavedNight { moves: "tent:letter rent:rhyme" })
   tab.click("Step back")
   drift_to(tab, "wallet")
   expect tab.is_visible("no way on") and says_bouncing_is_allowed(tab)
@@ -233,15 +224,25 @@ test "the line stays at a dead end and after a jolt, and goes once the night is 
 }
 
 test "an unfinished night isn't lost or made longer by the new rule" {
-  (plan, length, steps, ahead) = each(
+  (night, ahead) = each(
     // DATE jolts, and every route that's then left has a bounce.
-    (`"gate","earlier":["jail","shame","age","bill","rat"]`, "long", "date:letter", "6 links away"),
+    (
+      SavedNight {
+        nag: "gate",
+        earlier: ["jail", "shame", "age", "bill", "rat"],
+        length: "long",
+        moves: "date:letter",
+      },
+      "6 links away",
+    ),
     // It would take six links without one.
-    (`"prairie","earlier":["vet","flu","tooth"]`, "ordinary", "", "5 links away"),
+    (
+      SavedNight { nag: "prairie", earlier: ["vet", "flu", "tooth"], length: "ordinary" },
+      "5 links away",
+    ),
   )
 
-  night = `"plan":{"nag":` + plan + `,"dream":"hammock"},"own":{"length":"` + length + `"}`
-  tab = open_old_night(night, steps)
+  tab = open_old_night(SavedNight { ..night, dream: "hammock" })
   expect tab.texts(css(".ahead")) == [ahead]
   follow_the_sheep(tab)
   expect tab.count(css(".dreamscape")) == 1

@@ -1,7 +1,8 @@
 import test_tabs { BrowserTab, css, open_tab }
 import ./helpers { mortgage_fragment, mortgage_night }
 import ./night { Plan }
-import ./player { chain, drift_to, store_mortgage_night, wish_for }
+import ./player { chain, drift_to, wish_for }
+import ./shelves { store_diary, store_mortgage_night, stored_diary }
 
 with test_tabs
 
@@ -41,13 +42,13 @@ test "an own night has the same link before, during and after it, and a numbered
 
 test "a link begins its night only if it's accepted, and only once" {
   friend = one_step_into_night_2()
-  saved = friend.stored(:unsent, "bedtimes")
+  saved = stored_diary(friend)
   friend.visit("/#{mortgage_fragment}")
   expect friend.texts(css(".invitation p")) == ["The worry is MORTGAGE, and the dream is COMET."]
   friend.click("Play this night")
   friend.click("Keep drifting")
   friend.click("No thanks")
-  expect chain(friend) == "LEAK LEAD" and friend.stored(:unsent, "bedtimes") == saved
+  expect chain(friend) == "LEAK LEAD" and stored_diary(friend) == saved
   expect friend.count(css(".invitation")) == 0 and friend.address() == "/"
 
   friend.visit("/#{mortgage_fragment}")
@@ -74,7 +75,7 @@ test "someone who's never played gets the very night that was made" {
 
 test "a link that's damaged or breaks a rule is refused with its reason, and changes nothing" {
   friend = one_step_into_night_2()
-  saved = friend.stored(:unsent, "bedtimes")
+  saved = stored_diary(friend)
   fair = mortgage_night()
   for (fragment, reason) in [
     (Text(mortgage_fragment[..mortgage_fragment.size / 2]), "It can’t be read."),
@@ -92,7 +93,7 @@ test "a link that's damaged or breaks a rule is refused with its reason, and cha
     expect friend.has_text(css(".invitation p"), reason)
       and not friend.is_visible("Play this night")
     friend.click("Back to bed")
-    expect chain(friend) == "LEAK LEAD" and friend.stored(:unsent, "bedtimes") == saved
+    expect chain(friend) == "LEAK LEAD" and stored_diary(friend) == saved
   }
 }
 
@@ -105,7 +106,7 @@ test "a link that needs newer words is still there after the reload that it asks
 test "a link warns before it replaces a diary that can't be read" {
   tab = open_tab("/#{mortgage_fragment}")
   expect not tab.has_text(css(".invitation"), "couldn’t be read")
-  tab.store(:unsent, "bedtimes", "damaged")
+  store_diary(tab, "damaged")
   expect tab.has_text(css(".invitation"), "Your saved dreams couldn’t be read")
 }
 

@@ -1,5 +1,8 @@
 import test_tabs { css, open_tab }
 import ./player { drift_to }
+import ./shelves {
+  SavedNight, before_bounce_rule, before_crash_safety, store_diary, store_night, stored_diary,
+}
 
 with test_tabs
 
@@ -45,14 +48,14 @@ const first_diary = `{"tonight":{"number":2,"plan":{"nag":"leak","earlier":["spe
 
 test "a diary from the first release still has its dream, and its night in progress" {
   tab = open_tab("/")
-  tab.store(:local, "diary", first_diary)
+  store_diary(tab, first_diary, shelf: before_crash_safety)
   drift_to(tab, "said sand ocean")
   tab.reload()
   tab.click("Dream journal")
   expect tab.texts(css(".entry strong"))
     == ["LEAK → LEAD → SAID → SAND → OCEAN", "RENT → BANK → BARK → DARK → COMET"]
   expect tab.texts(css(".entry small")) == ["Night 2, asleep at 11:12", "Night 1, asleep at 11:50"]
-  expect tab.stored(:local, "diary") == first_diary
+  expect stored_diary(tab, shelf: before_crash_safety) == first_diary
   tab.click(css(".entry strong", text: "RENT → BANK → BARK → DARK → COMET"))
   expect tab.texts(css(".journal .link-name"))
     == ["money", "letter N → R", "rhyme", "the night sky"]
@@ -60,8 +63,7 @@ test "a diary from the first release still has its dream, and its night in progr
 
 test "a tab that lacks a night's words doesn't play that night with its own" {
   tab = open_tab("/")
-  plan = `{"nag":"rent","earlier":["lie","roof"],"dream":"comet"}`
-  tab.store(:unsent, "bedtimes", `{"tonight":{"number":1,"edition":99,"plan":` + plan + `}}`)
+  store_night(tab, SavedNight { edition: 99 })
   expect not tab.is_visible("Next word") and tab.count(css(".thought")) == 0
   expect tab.has_text(css("main"), "Reload the page")
 
@@ -84,7 +86,7 @@ const bouncing_dream =
 test "a dream that bounced while that was allowed stays in the journal, as it was played" {
   tab = open_tab("/")
   diary = `{"tonight":` + bouncing_dream + `,"dreamed":[` + bouncing_dream + `]}`
-  tab.store(:unsent, "nights", diary)
+  store_diary(tab, diary, shelf: before_bounce_rule)
   expect tab.texts(css(".asleep dd")) == ["8", "1", "0"]
   tab.click("Start a fresh night")
   tab.reload()

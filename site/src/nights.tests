@@ -3,6 +3,7 @@
 import test_tabs { BrowserTab, css, open_tab }
 import ./dealing { deal }
 import ./lexicon { english }
+import ./shelves { SavedNight, store_night }
 
 const dealt = """
   1: rent to comet, after lie roof
@@ -97,10 +98,14 @@ test "the page deals those same nights, whatever was played before" with test_ta
     expect night_on_show(tab) == line
   }
 
-  plan = `{"nag":"tent","earlier":["moon"],"dream":"lamp"}`
   for line in lines[lines.size - 4..] {
-    before = `{"tonight":{"number":` + "{number_of(line) - 1}" + `,"plan":` + plan + `}}`
-    tab.store(:unsent, "bedtimes", before)
+    store_night(tab, SavedNight {
+      number: number_of(line) - 1,
+      nag: "tent",
+      earlier: ["moon"],
+      dream: "lamp",
+    })
+
     tab.click("Fresh night")
     expect night_on_show(tab) == line
   }
@@ -108,8 +113,7 @@ test "the page deals those same nights, whatever was played before" with test_ta
 
 test "after the last night that can be counted, the first comes round again" with test_tabs {
   tab = open_tab("/")
-  plan = `{"nag":"tent","earlier":[],"dream":"lamp"}`
-  tab.store(:unsent, "bedtimes", `{"tonight":{"number":9223372036854775807,"plan":` + plan + `}}`)
+  store_night(tab, SavedNight { number: Int.max_value(), nag: "tent", earlier: [], dream: "lamp" })
   expect tab.is_visible("Night 9223372036854775807")
   tab.click("Fresh night")
   expect night_on_show(tab) == dealt.lines()[0]

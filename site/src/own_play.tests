@@ -1,6 +1,7 @@
 // An own night on the page, once it has begun.
 import test_tabs { css, open_tab }
-import ./player { chain, drift_to, store_mortgage_night }
+import ./player { chain, drift_to }
+import ./shelves { SavedNight, store_mortgage_night, store_night }
 
 with test_tabs
 
@@ -82,9 +83,7 @@ test "giving up on an own night doesn't throw away the numbered one that it gave
 test "a saved own night that could never have been made is still shown, and can be left" {
   (nag, category) = each(("çà", "money"), ("", "money"), ("rent", "money"), ("kids", "nowhere"))
   tab = open_tab("/")
-  plan = `"plan":{"nag":"` + nag + `","earlier":[],"dream":"comet"}`
-  own = `"own":{"category":"` + category + `","length":"long"}`
-  tab.store(:unsent, "bedtimes", `{"tonight":{"number":3,` + "{plan},{own}" + `}}`)
+  store_night(tab, SavedNight { number: 3, nag, earlier: [], category, length: "long" })
   expect tab.texts(css(".night-number")) == ["Your own night"] and tab.is_visible("Next word")
   tab.click("Fresh night")
   expect tab.is_visible("Night 3") and chain(tab) == "BOSS"

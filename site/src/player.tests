@@ -15,13 +15,6 @@ pub fn says_bouncing_is_allowed(tab: BrowserTab) -> Bool {
   tab.is_visible("Tonight you may go straight back, since this night is older than that rule.")
 }
 
-// Makes tonight the mortgage night, as this release saves it. It has to be read like this for good.
-pub fn store_mortgage_night(tab: BrowserTab, left: Int = 1) {
-  plan = `"plan":{"nag":"mortgage","earlier":["lie","roof"],"dream":"comet"}`
-  own = `"own":{"category":"money","length":"ordinary"},"may_bounce":false`
-  tab.store(:unsent, "bedtimes", `{"tonight":{"number":` + "{left},{plan},{own}" + `}}`)
-}
-
 // Fills in the form for an own night, and sends it.
 pub fn wish_for(tab: BrowserTab, worry: Str, category: Str = "", is_long: Bool = false) {
   if tab.count(css(".wish")) == 0 { tab.click(css("nav [aria-label='Your own night']")) }

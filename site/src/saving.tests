@@ -1,77 +1,67 @@
-import test_tabs { TabStorageArea, css, open_tab }
+import test_tabs { css, open_tab }
 import ./player { chain, drift_to }
+import ./shelves {
+  SavedNight, Shelf, before_bounce_rule, before_crash_safety, before_own_nights, earlier_shelves,
+  night_2_diary, store_diary, store_night, stored_diary, todays_shelf,
+}
 
 with test_tabs
-
-// Where each release has kept the diary, oldest first.
-const places: List<(TabStorageArea, Str)> = [
-  (:local, "diary"), (:unsent, "diary"), (:unsent, "nights"), (:unsent, "bedtimes"),
-]
 
 test "a dream outlasts a browser that's killed just after it was won" {
   tab = open_tab("/")
   drift_to(tab, "cash")
-  on_disk = tab.stored(:local, "diary")
+  on_disk = stored_diary(tab, shelf: before_crash_safety)
   drift_to(tab, "case space comet")
 
   // A test can't kill the browser. This is what that does to :local, which is written out lazily.
-  tab.store(:local, "diary", on_disk, is_heard: false)
+  store_diary(tab, on_disk, shelf: before_crash_safety, is_heard: false)
   tab.reload()
   expect tab.texts(css(".vision .name")).join(" ") == "RENT CASH CASE SPACE COMET"
 }
 
 test "an earlier release can't overwrite the diary that's kept now" {
-  (area, key) = each(places[..3])
+  shelf = each(earlier_shelves)
   tab = open_tab("/")
   drift_to(tab, "cash case space comet")
-  plan = `{"nag":"leak","earlier":[],"dream":"ocean"}`
-  tab.store(area, key, `{"tonight":{"number":2,"plan":` + plan + `}}`)
+  store_night(tab, SavedNight { number: 2, nag: "leak", earlier: [], dream: "ocean" }, shelf: shelf)
   tab.reload()
   expect tab.is_visible("Night 1") and tab.count(css(".dreamscape")) == 1
 }
 
-const won_night = `{"number":1,"plan":{"nag":"rent","earlier":[],"dream":"tent"},`
-  + `"moves":[{"step":{"to":"tent","kind":"rhyme"}}]}`
-
-fn diary_with(move: Str) -> Text {
-  tonight = `{"number":2,"plan":{"nag":"leak","earlier":[],"dream":"ocean"},"moves":[` + move + `]}`
-  `{"tonight":` + tonight + `,"dreamed":[` + won_night + `]}`
-}
-
 test "a later release's diary is carried over in place of the first's, and left as it was" {
-  key = each("diary", "nights")
+  shelf = each(before_own_nights, before_bounce_rule)
   tab = open_tab("/")
-  tab.store(:local, "diary", "damaged")
-  tab.store(:unsent, key, diary_with(`{"step":{"to":"lead","kind":"letter"}}`))
+  store_diary(tab, "damaged", shelf: before_crash_safety)
+  store_diary(tab, night_2_diary("lead:letter"), shelf: shelf)
   expect not tab.has_text(css("body"), "couldn’t be read")
   drift_to(tab, "said")
   tab.reload()
   expect tab.is_visible("Night 2") and chain(tab) == "LEAK LEAD SAID"
-  expect tab.stored(:unsent, key) == diary_with(`{"step":{"to":"lead","kind":"letter"}}`)
+  expect stored_diary(tab, shelf: shelf) == night_2_diary("lead:letter")
   tab.click("Dream journal")
   expect tab.texts(css(".entry strong")) == ["RENT → TENT"]
 }
 
 test "the player is warned before a diary that can't be read is replaced" {
-  (area, key) = each(places)
+  shelf = each(earlier_shelves + [todays_shelf])
   tab = open_tab("/")
-  tab.store(area, key, diary_with(`"take_a_nap"`))
+  store_diary(tab, night_2_diary("take_a_nap"), shelf: shelf)
   expect tab.has_text(css("body"), "Your saved dreams couldn’t be read")
 
   drift_to(tab, "tent")
   expect not tab.has_text(css("body"), "couldn’t be read")
-  kept_as = if key == "bedtimes" { "bedtimes.unread" } else { key }
-  expect tab.stored(area, kept_as) == diary_with(`"take_a_nap"`)
+  kept_in = if shelf == todays_shelf { Shelf { ..shelf, key: "{shelf.key}.unread" } } else { shelf }
+  expect stored_diary(tab, shelf: kept_in) == night_2_diary("take_a_nap")
 }
 
 test "wherever a diary is kept or cut short, its dream is listed or the player is told why not" {
   set_time_limit(120s)
-  (area, key) = each(places)
-  whole = diary_with(`"back"`)
+  shelf = each(earlier_shelves + [todays_shelf])
+  whole = night_2_diary("back")
   tab = open_tab("/")
   tab.click("Dream journal")
   for size in 0..=whole.size {
-    tab.store(area, key, whole[..size])
+    store_diary(tab, whole[..size], shelf: shelf)
     is_listed = tab.texts(css(".entry strong")) == ["RENT → TENT"]
     expect is_listed == (size == whole.size)
     expect is_listed != tab.has_text(css("body"), "Your saved dreams couldn’t be read")
@@ -92,8 +82,8 @@ test "however a night is left, no other night goes with it" {
   drift_to(tab, words)
 
   // Another tab has moved on, and this one hasn't heard yet.
-  later = diary_with(`{"step":{"to":"lead","kind":"letter"}}`)
-  tab.store(:unsent, "bedtimes", later, is_heard: false)
+  later = night_2_diary("lead:letter")
+  store_diary(tab, later, is_heard: false)
   for button in buttons.split_text(", ") { tab.click(button) }
 
   expect tab.is_visible("Night 2") and chain(tab) == "LEAK LEAD"

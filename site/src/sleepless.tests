@@ -1,5 +1,6 @@
 import test_tabs { css, open_tab }
 import ./player { chain, drift_to }
+import ./shelves { SavedNight, store_night }
 
 with test_tabs
 
@@ -27,8 +28,7 @@ test "a lost night can be tried again, without its new worries" {
 
 test "the routes can be cut off while the dream itself is clear" {
   tab = open_tab("/")
-  plan = `{"nag":"wallet","earlier":["rest"],"dream":"comet"}`
-  tab.store(:unsent, "bedtimes", `{"tonight":{"number":1,"plan":` + plan + `}}`)
+  store_night(tab, SavedNight { nag: "wallet", earlier: ["rest"] })
   expect tab.is_visible("Next word")
 
   // Every link from WALLET is to do with money, which RENT then is too.
@@ -50,13 +50,7 @@ test "a dead end only asks for a step back" {
 
 test "a lost night names each worry that's near the dream, and is given up without a question" {
   tab = open_tab("/")
-  plan = `{"nag":"rent","earlier":["moon","lie","star"],"dream":"comet"}`
-  moves = `[{"step":{"to":"tent","kind":"rhyme"}}]`
-  tab.store(
-    :unsent,
-    "bedtimes",
-    `{"tonight":{"number":1,"plan":` + plan + `,"moves":` + moves + `}}`,
-  )
+  store_night(tab, SavedNight { earlier: ["moon", "lie", "star"], moves: "tent:rhyme" })
   expect chain(tab) == "RENT TENT"
   expect tab.has_text(
     css(".sleepless p"),

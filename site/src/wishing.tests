@@ -3,6 +3,7 @@ import ./night { Plan }
 import ./own { OwnNight }
 import ./player { chain, drift_to, follow_the_sheep, wish_for }
 import ./sending { fragment_for }
+import ./shelves { stored_diary }
 
 with test_tabs
 
@@ -84,7 +85,7 @@ test "a category that was picked for one word isn't given to another that has it
 test "a worry that's refused, a night that isn't found and a closed form all change nothing" {
   tab = open_tab("/")
   drift_to(tab, "tent")
-  saved = tab.stored(:unsent, "bedtimes")
+  saved = stored_diary(tab)
   for (worry, reason) in [
     ("", "A worry needs a word."),
     ("x", "A worry needs at least 2 letters."),
@@ -102,7 +103,7 @@ test "a worry that's refused, a night that isn't found and a closed form all cha
   expect tab.texts(css("#wish-refusal")) == [""]
   if each(true, false) { tab.click("Cancel") } else { tab.press("escape") }
   expect tab.count(css(".wish")) == 0 and tab.is_visible("Night 1") and chain(tab) == "RENT TENT"
-  expect tab.stored(:unsent, "bedtimes") == saved
+  expect stored_diary(tab) == saved
 }
 
 test "an own night asks before it gives up a chain, but not after a loss" {
