@@ -1,7 +1,7 @@
 import random
 import test_tabs { BrowserTab, css, open_tab, wait }
 import ./lexicon { Kind, Lexicon, english }
-import ./player { chain, drift_to }
+import ./player { chain, drift_to, lane }
 import ./shelves { SavedNight, store_diary, store_night }
 
 with test_tabs
@@ -80,7 +80,7 @@ test "a saved chain that breaks the rules isn't believed" {
 fn check_a_random_step(tab: BrowserTab, lexicon: Lexicon, edit rng: random.Rng) {
   if tab.is_visible("no way on") and tab.is_visible("Step back") { return tab.click("Step back") }
   kind = Kind.all[rng.below(3)]
-  word = rng.choice(tab.texts(css(".lane.{kind.name} .thought span"))) else return
+  word = rng.choice(lane(tab, kind)) else return
   here = tab.texts(css(".current")).join("")
   before = chain(tab)
   worries = tab.texts(css(".worries strong"))

@@ -6,7 +6,7 @@ import ./helpers { via }
 import ./lexicon { Lexicon, english }
 import ./model { Model }
 import ./night { Night, Plan }
-import ./player { chain, drift_to }
+import ./player { chain, clock, drift_to }
 import ./wording { complaint }
 
 test "a rhyme that isn't in the lists is put down to the sleeper, and costs nothing"
@@ -18,7 +18,7 @@ test "a rhyme that isn't in the lists is put down to the sleeper, and costs noth
   expect tab.texts(css("#refusal"))
     == ["The sleeper knows no letter, rhyme or category that links HORN to UNICORN."]
   expect chain(tab) == "SPEECH BOSS BASS HORN" and tab.texts(css(".ahead")) == ["5 links away"]
-  expect tab.texts(css(".clock")) == ["11:09"]
+  expect clock(tab) == "11:09"
 }
 
 test "the help gives the limit on rhymes, and its examples are true of the lists" with test_tabs {
@@ -41,7 +41,7 @@ test "a word that isn't in the lists is put down to the game, and costs nothing"
   drift_to(tab, "MOON")
   expect tab.texts(css("#refusal"))
     == ["The sleeper knows no letter, rhyme or category that links RENT to MOON."]
-  expect chain(tab) == "RENT" and tab.texts(css(".clock")) == ["11:00"]
+  expect chain(tab) == "RENT" and clock(tab) == "11:00"
   expect not tab.has_text(css("body"), "straight back")
 }
 

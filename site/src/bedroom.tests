@@ -1,5 +1,5 @@
 import test_tabs { BrowserTab, css, open_tab }
-import ./player { drift_to }
+import ./player { clock, drift_to }
 import ./shelves { store_diary, stored_diary }
 
 with test_tabs
@@ -15,7 +15,7 @@ test "the sleeper grows drowsy as the dream gets nearer, while the clock moves o
   expect scene(tab) == "The sleeper’s eyes are half closed. The clock says 11:06."
   drift_to(tab, "space")
   expect scene(tab) == "The sleeper is almost asleep. The clock says 11:09."
-  expect tab.texts(css(".clock")) == ["11:09"]
+  expect clock(tab) == "11:09"
 }
 
 test "a jolt sits the sleeper up, and a lost night ends at dawn" {
@@ -32,7 +32,7 @@ test "a lost night runs on to 6:00, or shows when it was lost if that was later"
   tab = open_tab("/")
   drift_to(tab, "rant ".repeat(jolts) + "fee ski sky")
   for _ in 0..2 {
-    expect tab.texts(css(".clock")) == [time]
+    expect clock(tab) == time
     expect scene(tab) == "The sleeper is still up at dawn. The clock says {time}."
     tab.reload()
   }
@@ -51,12 +51,12 @@ test "a move from a tab that hasn't heard of the loss doesn't change that time" 
     store_diary(tab, lost, is_heard: false)
     drift_to(tab, word)
     expect stored_diary(tab) != lost
-    expect tab.is_visible("No sleep tonight") and tab.texts(css(".clock")) == [time]
+    expect tab.is_visible("No sleep tonight") and clock(tab) == time
   }
 }
 
 test "a night that's won after dawn shows when it was won" {
   tab = open_tab("/")
   drift_to(tab, "rant ".repeat(18) + "cash case space comet")
-  expect tab.has_text(css(".asleep h2"), "Asleep at 6:42,") and tab.texts(css(".clock")) == ["6:42"]
+  expect tab.has_text(css(".asleep h2"), "Asleep at 6:42,") and clock(tab) == "6:42"
 }

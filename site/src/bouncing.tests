@@ -1,16 +1,12 @@
 // A step can't go straight back to the word before.
 import test_tabs { BrowserTab, css, open_tab }
 import ./helpers { bill_fragment }
-import ./player { chain, drift_to, follow_the_sheep, says_bouncing_is_allowed, wish_for }
+import ./player {
+  chain, clock, drift_to, follow_the_sheep, lane, says_bouncing_is_allowed, wish_for,
+}
 import ./shelves { SavedNight, before_bounce_rule, store_diary, store_night, stored_diary }
 
 with test_tabs
-
-fn clock(tab: BrowserTab) -> Text { tab.texts(css(".clock")).join("") }
-
-fn lane(tab: BrowserTab, kind: Str) -> Text {
-  tab.texts(css(".lane.{kind} .thought span")).join(" ")
-}
 
 fn expect_barred(tab: BrowserTab, typed: Str) {
   before = (chain(tab), clock(tab), tab.texts(css(".worries")), stored_diary(tab))
@@ -27,7 +23,7 @@ test "the word before is refused at no cost, and isn't in its lane" {
   drift_to(tab, "tent camp lamp")
   expect_barred(tab, "camp")
   expect chain(tab) == "RENT TENT CAMP LAMP" and clock(tab) == "11:09"
-  expect lane(tab, "rhyme") == "CHAMP CLAMP CRAMP DAMP RAMP STAMP"
+  expect lane(tab, :rhyme).join(" ") == "CHAMP CLAMP CRAMP DAMP RAMP STAMP"
   expect tab.count(css(".lane.rhyme .more")) == 0
 }
 
@@ -36,7 +32,7 @@ test "going straight back to the nagging thought is refused, and isn't a jolt" {
   drift_to(tab, "tent")
   expect tab.texts(css(".lane.rhyme .more")) == ["4 more"]
   tab.click(css(".lane.rhyme .more"))
-  expect lane(tab, "rhyme") == "BENT CENT DENT LENT MEANT SCENT SENT SPENT VENT WENT"
+  expect lane(tab, :rhyme).join(" ") == "BENT CENT DENT LENT MEANT SCENT SENT SPENT VENT WENT"
   expect_barred(tab, " Rent ")
   expect tab.count(css(".jolt")) == 0 and clock(tab) == "11:03"
 }

@@ -1,9 +1,6 @@
 import ./editions { english_editions }
 import ./helpers { mortgage_night, via, words_of }
-import ./lexicon { Lexicon }
-
-const rhymes: Str = embed "words/rhymes.txt"
-const categories: Str = embed "words/categories.txt"
+import ./lexicon { english_with }
 
 fn first_edition() -> Editions {
   Editions { past: [], current: english_editions().lexicon(1) }
@@ -11,7 +8,7 @@ fn first_edition() -> Editions {
 
 // In the next edition, BARK is a quarrel like LIE, which is a worry on the first night.
 fn with_a_quarrelsome_bark(editions: Editions) -> Editions {
-  next = Lexicon.parse(rhymes, categories.replace("quarrels: ", "quarrels: bark "))
+  next = english_with("bark", "quarrels")
   Editions { past: editions.past + [editions.current], current: Frozen.of(next) }
 }
 

@@ -1,7 +1,7 @@
 import test_tabs { BrowserTab, css, open_tab }
 import ./helpers { mortgage_fragment, mortgage_night }
 import ./night { Plan }
-import ./player { chain, drift_to, wish_for }
+import ./player { chain, clock, drift_to, wish_for }
 import ./shelves { store_diary, store_mortgage_night, stored_diary }
 
 with test_tabs
@@ -55,7 +55,7 @@ test "a link begins its night only if it's accepted, and only once" {
   friend.click("Play this night")
   friend.click("Give up")
   expect friend.texts(css(".trail span")) == ["MORTGAGE", "4 links away", "COMET"]
-  expect friend.texts(css(".clock")) == ["11:00"]
+  expect clock(friend) == "11:00"
   drift_to(friend, "cash")
   friend.reload()
   expect chain(friend) == "MORTGAGE CASH" and friend.count(css(".invitation")) == 0

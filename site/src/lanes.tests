@@ -1,5 +1,5 @@
 import test_tabs { css, open_tab }
-import ./player { chain, drift_to }
+import ./player { chain, drift_to, lane }
 
 with test_tabs
 
@@ -7,8 +7,7 @@ test "a lane shows six of its words, and the rest when it's asked" {
   tab = open_tab("/")
   expect tab.count(css(".lane.rhyme .thought")) == 6
   tab.click("5 more")
-  expect tab.texts(css(".lane.rhyme .thought span")).join(" ")
-    == "BENT CENT DENT LENT MEANT SCENT SENT SPENT TENT VENT WENT"
+  expect lane(tab, :rhyme).join(" ") == "BENT CENT DENT LENT MEANT SCENT SENT SPENT TENT VENT WENT"
   tab.click("Fewer")
   expect tab.count(css(".lane.rhyme .thought")) == 6
 }

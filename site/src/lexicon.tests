@@ -95,6 +95,11 @@ test "a known word that's brought keeps its links, each just once" {
   expect linked_by(:category, lexicon, "health").size == 21
 }
 
+// What the lists would give if the word were written into that category.
+pub fn english_with(word: Str, category: Str) -> Lexicon {
+  Lexicon.parse(rhymes_file, categories_file.replace("\n{category}: ", "\n{category}: {word} "))
+}
+
 test "bringing a word gives the table that adding it to the lists would have" {
   set_time_limit(120s)
   (word, category) = each(
@@ -107,8 +112,7 @@ test "bringing a word gives the table that adding it to the lists would have" {
   )
 
   brought = english().with_word(word, category)
-  lists = categories_file.replace("\n{category}: ", "\n{category}: {word} ")
-  listed = Lexicon.parse(rhymes_file, lists)
+  listed = english_with(word, category)
   expect brought.words().sorted() == listed.words().sorted()
   for other in listed.words() {
     expect brought.categories_of(other) == listed.categories_of(other)

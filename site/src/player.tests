@@ -1,5 +1,6 @@
-// What page tests do as a player would.
+// What page tests do and read as a player would.
 import test_tabs { BrowserTab, css }
+import ./lexicon { Kind }
 
 pub fn drift_to(tab: BrowserTab, words: Str) {
   for word in words.words() {
@@ -10,6 +11,13 @@ pub fn drift_to(tab: BrowserTab, words: Str) {
 
 // The words of the chain, as the page shows them.
 pub fn chain(tab: BrowserTab) -> Text { tab.texts(css(".trail .word:not(.goal)")).join(" ") }
+
+pub fn clock(tab: BrowserTab) -> Text { tab.texts(css(".clock")).join("") }
+
+// The words on show in one kind of link's lane.
+pub fn lane(tab: BrowserTab, kind: Kind) -> List<Text> {
+  tab.texts(css(".lane.{kind.name} .thought span"))
+}
 
 pub fn says_bouncing_is_allowed(tab: BrowserTab) -> Bool {
   tab.is_visible("Tonight you may go straight back, since this night is older than that rule.")

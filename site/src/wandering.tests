@@ -1,17 +1,14 @@
 // Plays at random, and after every move compares all that the page says with the plain model.
 import random
 import test_tabs { BrowserTab, css, open_tab }
-import ./lexicon { Kind, Lexicon, Link, english }
+import ./lexicon { Kind, Lexicon, Link, english, english_with }
 import ./model { Model, Screen }
 import ./night { Plan }
 import ./own { OwnNight }
-import ./player { drift_to, says_bouncing_is_allowed, wish_for }
+import ./player { clock, drift_to, lane, says_bouncing_is_allowed, wish_for }
 import ./sending { fragment_for }
 
 with test_tabs
-
-const rhymes: Str = embed "words/rhymes.txt"
-const categories: Str = embed "words/categories.txt"
 
 // Random play has to come upon each of these, or it would pass without having checked them.
 type Sight =
@@ -40,7 +37,7 @@ fn read_screen(tab: BrowserTab) -> Screen {
     allows_bouncing: says_bouncing_is_allowed(tab),
     is_lost: tab.is_visible("No sleep tonight"),
     figures: tab.texts(css(".asleep dd")),
-    clock: tab.texts(css(".clock")).join(""),
+    clock: clock(tab),
   }
 }
 
@@ -64,7 +61,7 @@ fn type_one_of(links: [Link], tab: BrowserTab, edit model: Model, edit rng: rand
 
 fn pick_a_word(tab: BrowserTab, edit model: Model, edit rng: random.Rng) {
   kind = Kind.all[rng.below(3)]
-  shown = tab.texts(css(".lane.{kind.name} .thought span")).map(word => word.lower_ascii())
+  shown = lane(tab, kind).map(word => word.lower_ascii())
   possible = model.choices().filter(link => link.kind == kind).map(link => link.to)
   expect shown.size == min(possible.size, 6) and shown.all(word => possible.has(word))
   more = if possible.size > 6 { "{possible.size - 6} more" } else { "" }
@@ -173,8 +170,7 @@ test "in random play of an own night, the page says what the model does with the
   for (word, category) in [("kids", "people"), ("health", "ailments"), ("bot", "the body")] {
     wish_for(tab, word, category: category, is_long: word == "kids")
     if tab.is_visible("Give up") { tab.click("Give up") }
-    lists = categories.replace("\n{category}: ", "\n{category}: {word} ")
-    var model = model_at_bedtime(tab, Frozen.of(Lexicon.parse(rhymes, lists)))
+    var model = model_at_bedtime(tab, Frozen.of(english_with(word, category)))
     expect model.nag == word
     for _ in 0..25 {
       make_a_move(tab, edit model, edit rng)

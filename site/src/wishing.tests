@@ -1,7 +1,7 @@
 import test_tabs { BrowserTab, css, open_tab, wait }
 import ./night { Plan }
 import ./own { OwnNight }
-import ./player { chain, drift_to, follow_the_sheep, wish_for }
+import ./player { chain, drift_to, follow_the_sheep, lane, wish_for }
 import ./sending { fragment_for }
 import ./shelves { stored_diary }
 
@@ -10,8 +10,6 @@ with test_tabs
 fn links_away(tab: BrowserTab) -> Int {
   tab.texts(css(".ahead"))[0].cut(' ').0.to_int() else panic("a night begins with a way on")
 }
-
-fn lane(tab: BrowserTab, kind: Str) -> List<Text> { tab.texts(css(".lane.{kind} .thought span")) }
 
 test "a night is made from EXAM, won by the sheep, and has another dream when it's asked for again" {
   tab = open_tab("/")
@@ -61,16 +59,16 @@ test "a word in no category needs one each time, and is then linked as the rules
   expect tab.texts(css("#wish-refusal")) == ["Pick a category for KIDS."]
   expect tab.is_focused("Category") and tab.count(css("option")) == 1 + 59
   wish_for(tab, "kids", category: "people")
-  expect lane(tab, "letter") == ["KISS"] and lane(tab, "rhyme") == []
+  expect lane(tab, :letter) == ["KISS"] and lane(tab, :rhyme) == []
 
   // It's in "people" tonight, but only for tonight.
   wish_for(tab, "kids")
   expect tab.texts(css("#wish-refusal")) == ["Pick a category for KIDS."]
 
   wish_for(tab, "health", category: "ailments")
-  expect lane(tab, "letter") == ["WEALTH"] and lane(tab, "rhyme") == ["STEALTH", "WEALTH"]
+  expect lane(tab, :letter) == ["WEALTH"] and lane(tab, :rhyme) == ["STEALTH", "WEALTH"]
   tab.click("15 more")
-  expect lane(tab, "category").size == 21 and lane(tab, "category").has("FEVER")
+  expect lane(tab, :category).size == 21 and lane(tab, :category).has("FEVER")
 }
 
 test "a category that was picked for one word isn't given to another that has its own" {
