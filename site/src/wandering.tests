@@ -123,6 +123,18 @@ fn make_a_move(tab: BrowserTab, edit model: Model, edit rng: random.Rng) {
   }
 }
 
+// Makes up to 25 moves. It gives each screen that the page showed, starting with bedtime's.
+fn wander(tab: BrowserTab, edit model: Model, edit rng: random.Rng) -> List<Screen> {
+  var screens = List<Screen>()
+  loop {
+    screen = model.screen()
+    expect read_screen(tab) == screen
+    screens.push(screen)
+    if model.is_won() or screen.is_lost or screens.size > 25 { return screens }
+    make_a_move(tab, edit model, edit rng)
+  }
+}
+
 fn shows(sight: Sight, before: Screen, after: Screen) -> Bool {
   match sight {
     :several_causes => after.connections.size > 1
@@ -142,18 +154,15 @@ test "in random play, the page says just what a plain model does" {
   tab = open_tab("/")
   var rng = random.new(1), unseen: List<Sight> = Sight.all, dreams = List<Text>()
   for _ in 0..12 {
-    var model = model_at_bedtime(tab, lexicon), screen = model.screen()
-    expect read_screen(tab) == screen
-    for _ in 0..25 {
-      make_a_move(tab, edit model, edit rng)
-      before = replace(edit screen, model.screen())
-      expect read_screen(tab) == screen
-      unseen.retain(sight => not shows(sight, before, screen))
-      if model.is_won() or screen.is_lost { break }
+    var model = model_at_bedtime(tab, lexicon)
+    screens = wander(tab, edit model, edit rng)
+    for i in 1..screens.size {
+      unseen.retain(sight => not shows(sight, screens[i - 1], screens[i]))
     }
 
-    if model.is_won() { dreams.insert(0, screen.words.join(" → ")) }
-    is_over = model.is_won() or screen.is_lost
+    last = screens[screens.size - 1]
+    if model.is_won() { dreams.insert(0, last.words.join(" → ")) }
+    is_over = model.is_won() or last.is_lost
     tab.click(if is_over { "Start a fresh night" } else { "Fresh night" })
     if not is_over and not model.chain.is_empty() { tab.click("Give up") }
   }
@@ -172,13 +181,7 @@ test "in random play of an own night, the page says what the model does with the
     if tab.is_visible("Give up") { tab.click("Give up") }
     var model = model_at_bedtime(tab, Frozen.of(english_with(word, category)))
     expect model.nag == word
-    for _ in 0..25 {
-      make_a_move(tab, edit model, edit rng)
-      screen = model.screen()
-      expect read_screen(tab) == screen
-      if model.is_won() or screen.is_lost { break }
-    }
-
+    _ = wander(tab, edit model, edit rng)
     jolts += model.jolts
   }
 
@@ -197,10 +200,5 @@ test "in random play of a night whose shortest route could bounce, the page foll
   tab.click("Play this night")
   var model = Model { ..model_at_bedtime(tab, lexicon), may_bounce }, rng = random.new(3)
   expect model.links_left() == if may_bounce { 5 } else { 6 }
-  for _ in 0..25 {
-    make_a_move(tab, edit model, edit rng)
-    screen = model.screen()
-    expect read_screen(tab) == screen
-    if model.is_won() or screen.is_lost { break }
-  }
+  _ = wander(tab, edit model, edit rng)
 }
