@@ -1,6 +1,4 @@
-import random
-import test_tabs { BrowserTab, css, open_tab, wait }
-import ./lexicon { Kind, Lexicon, english }
+import test_tabs { css, open_tab, wait }
 import ./player { chain, drift_to, lane }
 import ./shelves { SavedNight, store_diary, store_night }
 
@@ -74,49 +72,6 @@ test "a saved chain that breaks the rules isn't believed" {
   tab = open_tab("/")
   store_night(tab, SavedNight { earlier: [], moves: "tent:rhyme comet:category" })
   expect chain(tab) == "RENT TENT" and tab.count(css(".dreamscape")) == 0
-}
-
-// Picks a word at random, and works out from what the page shows whether it ought to jolt.
-fn check_a_random_step(tab: BrowserTab, lexicon: Lexicon, edit rng: random.Rng) {
-  if tab.is_visible("no way on") and tab.is_visible("Step back") { return tab.click("Step back") }
-  kind = Kind.all[rng.below(3)]
-  word = rng.choice(lane(tab, kind)) else return
-  here = tab.texts(css(".current")).join("")
-  before = chain(tab)
-  worries = tab.texts(css(".worries strong"))
-  near =
-    worries.filter(worry => worry != here and (worry == word or are_linked(lexicon, worry, word)))
-
-  tab.click("{word.lower_ascii()} by {kind.name}")
-  if tab.count(css(".dreamscape")) == 1 { return }
-  expect tab.texts(css(".jolt .cause")) == near
-  if near.is_empty() {
-    expect chain(tab) == "{before} {word}" and tab.count(css(".lane.{kind.name} .thought")) == 0
-    expect tab.texts(css(".worries strong")) == worries
-  } else {
-    expect before.starts_with(chain(tab)) and tab.texts(css(".worries strong")).has(word)
-  }
-}
-
-fn are_linked(lexicon: Lexicon, first: Str, second: Str) -> Bool {
-  not lexicon.kinds_between(second.lower_ascii(), first.lower_ascii()).is_empty()
-}
-
-test "in random play, a word jolts exactly when it's within one link of a worry on the page" {
-  set_time_limit(120s)
-  lexicon = english()
-  tab = open_tab("/")
-  var rng = random.new(7), jolts = 0
-  for _ in 0..9 {
-    worries_at_bedtime = tab.count(css(".worries strong"))
-    for _ in 0..40 { check_a_random_step(tab, lexicon, edit rng) }
-
-    jolts += max(tab.count(css(".worries strong")) - worries_at_bedtime, 0)
-    tab.click("Fresh night")
-    if tab.is_visible("Give up") { tab.click("Give up") }
-  }
-
-  expect jolts >= 10
 }
 
 test "nothing that's clicked or typed makes the page panic" {

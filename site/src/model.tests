@@ -10,9 +10,11 @@ pub data Screen {
   links_to_go: List<Text> = [],
   worries: List<Text> = [],
   stirred: List<Text> = [],
+  blamed: List<Text> = [],
   connections: List<Text> = [],
   aftermath: List<Text> = [],
   note: List<Text> = [],
+  lane_sizes: List<Int> = [0, 0, 0],
   allows_bouncing: Bool = false,
   is_lost: Bool = false,
   figures: List<Text> = [],
@@ -28,6 +30,7 @@ pub data Model {
   may_bounce: Bool = false,
   chain: List<Link> = [],
   stirred: List<Text> = [],
+  blamed: List<Text> = [],
   connections: List<Text> = [],
   aftermath: List<Text> = [],
   steps: Int = 0,
@@ -135,6 +138,7 @@ pub fn Model.step(edit self, link: Link) {
   }
 
   @say("You lie back down, thinking of {loud(@here())}.")
+  @blamed = causes
   @connections = causes.map(worry => "{word} {@connection(link.to, worry)}")
   @aftermath = [aftermath]
   @stirred = @worries.filter(worry => worry == link.to or causes.has(worry))
@@ -154,6 +158,7 @@ pub fn Model.count_sheep(edit self, hint: Link) {
 // Each move puts away the last one's jolt.
 fn Model.say(edit self, note: Str) {
   @note = note
+  @blamed = []
   @connections = []
   @aftermath = []
   @stirred = []
@@ -176,6 +181,7 @@ pub fn Model.screen(self) -> Screen {
 
   screen.worries = @worries.map(worry => loud(worry))
   screen.stirred = @stirred.map(worry => loud(worry))
+  screen.blamed = @blamed.map(worry => loud(worry))
   screen.connections = @connections
   screen.aftermath = @aftermath
   screen.links_to_go = ["no way on"]
@@ -187,6 +193,10 @@ pub fn Model.screen(self) -> Screen {
   } else {
     screen.is_lost = true
     if minutes < (12 + 6) * 60 { screen.clock = "6:00" }
+  }
+
+  if not screen.is_lost {
+    screen.lane_sizes = Kind.all.map(kind => min(@choices().count(link => link.kind == kind), 6))
   }
 
   screen.allows_bouncing = @may_bounce and not screen.is_lost

@@ -31,9 +31,11 @@ fn read_screen(tab: BrowserTab) -> Screen {
     links_to_go: tab.texts(css(".ahead")),
     worries: tab.texts(css(".worries strong")),
     stirred: tab.texts(css(".stirred strong")),
+    blamed: tab.texts(css(".jolt .cause")),
     connections: tab.texts(css(".connection")),
     aftermath: tab.texts(css(".aftermath")),
     note: tab.texts(css(".note")),
+    lane_sizes: Kind.all.map(kind => lane(tab, kind).size),
     allows_bouncing: says_bouncing_is_allowed(tab),
     is_lost: tab.is_visible("No sleep tonight"),
     figures: tab.texts(css(".asleep dd")),
@@ -152,7 +154,7 @@ test "in random play, the page says just what a plain model does" {
   set_time_limit(180s)
   lexicon = Frozen.of(english())
   tab = open_tab("/")
-  var rng = random.new(1), unseen: List<Sight> = Sight.all, dreams = List<Text>()
+  var rng = random.new(1), unseen: List<Sight> = Sight.all, dreams = List<Text>(), new_worries = 0
   for _ in 0..12 {
     var model = model_at_bedtime(tab, lexicon)
     screens = wander(tab, edit model, edit rng)
@@ -160,6 +162,7 @@ test "in random play, the page says just what a plain model does" {
       unseen.retain(sight => not shows(sight, screens[i - 1], screens[i]))
     }
 
+    new_worries += model.worries.size - screens[0].worries.size
     last = screens[screens.size - 1]
     if model.is_won() { dreams.insert(0, last.words.join(" → ")) }
     is_over = model.is_won() or last.is_lost
@@ -169,7 +172,7 @@ test "in random play, the page says just what a plain model does" {
 
   tab.click("Dream journal")
   expect tab.texts(css(".entry strong")) == dreams
-  expect unseen == []
+  expect unseen == [] and new_worries >= 10
 }
 
 test "in random play of an own night, the page says what the model does with the word in its lists" {
