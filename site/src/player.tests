@@ -1,6 +1,7 @@
 // What page tests do and read as a player would.
 import test_tabs { BrowserTab, css }
 import ./lexicon { Kind }
+import ./shelves { stored_diary }
 
 pub fn drift_to(tab: BrowserTab, words: Str) {
   for word in words.words() {
@@ -37,4 +38,22 @@ pub fn follow_the_sheep(tab: BrowserTab) {
     tab.click("Count a sheep")
     tab.click(css(".hinted"))
   }
+}
+
+pub fn help_allows_bouncing(tab: BrowserTab) -> Bool {
+  tab.click("How to play")
+  allows = tab.has_text(css(".help"), "Tonight you can, since this night is older than that rule.")
+  tab.click("Back to bed")
+  allows
+}
+
+// Types the word before, which has to be refused and to change nothing.
+pub fn expect_barred(tab: BrowserTab, typed: Str) {
+  before = (chain(tab), clock(tab), tab.texts(css(".worries")), stored_diary(tab))
+  tab.type("Next word", typed)
+  tab.click("Drift")
+  word = typed.trim().upper_ascii()
+  expect tab.texts(css("#refusal"))
+    == ["You’ve just come from {word}. Step back if you want to return to it."]
+  expect (chain(tab), clock(tab), tab.texts(css(".worries")), stored_diary(tab)) == before
 }

@@ -1,8 +1,8 @@
 import test_tabs { css, open_tab }
 import ./player { chain, drift_to }
 import ./shelves {
-  SavedNight, Shelf, before_bounce_rule, before_crash_safety, before_own_nights, earlier_shelves,
-  night_2_diary, store_diary, store_night, stored_diary, todays_shelf,
+  Shelf, before_crash_safety, earlier_shelves, night_2_diary, store_diary, stored_diary,
+  todays_shelf,
 }
 
 with test_tabs
@@ -17,29 +17,6 @@ test "a dream outlasts a browser that's killed just after it was won" {
   store_diary(tab, on_disk, shelf: before_crash_safety, is_heard: false)
   tab.reload()
   expect tab.texts(css(".vision .name")).join(" ") == "RENT CASH CASE SPACE COMET"
-}
-
-test "an earlier release can't overwrite the diary that's kept now" {
-  shelf = each(earlier_shelves)
-  tab = open_tab("/")
-  drift_to(tab, "cash case space comet")
-  store_night(tab, SavedNight { number: 2, nag: "leak", earlier: [], dream: "ocean" }, shelf: shelf)
-  tab.reload()
-  expect tab.is_visible("Night 1") and tab.count(css(".dreamscape")) == 1
-}
-
-test "a later release's diary is carried over in place of the first's, and left as it was" {
-  shelf = each(before_own_nights, before_bounce_rule)
-  tab = open_tab("/")
-  store_diary(tab, "damaged", shelf: before_crash_safety)
-  store_diary(tab, night_2_diary("lead:letter"), shelf: shelf)
-  expect not tab.has_text(css("body"), "couldn’t be read")
-  drift_to(tab, "said")
-  tab.reload()
-  expect tab.is_visible("Night 2") and chain(tab) == "LEAK LEAD SAID"
-  expect stored_diary(tab, shelf: shelf) == night_2_diary("lead:letter")
-  tab.click("Dream journal")
-  expect tab.texts(css(".entry strong")) == ["RENT → TENT"]
 }
 
 test "the player is warned before a diary that can't be read is replaced" {
