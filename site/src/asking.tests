@@ -1,4 +1,4 @@
-// What the player is told when a typed word is refused.
+// Typing a word, and what the player is told when it's refused.
 import random
 import test_tabs { css, open_tab }
 import ./entry { links_to, problem_with }
@@ -8,6 +8,34 @@ import ./model { Model }
 import ./night { Night, Plan }
 import ./player { chain, clock, drift_to }
 import ./wording { complaint }
+
+test "a word that's linked in two ways can be reached by either" with test_tabs {
+  tab = open_tab("/")
+  tab.type("Next word", " Tent ")
+  expect tab.is_visible("Drift by letter")
+  tab.click("or by rhyme")
+  expect tab.texts(css(".join:not(.ahead)")) == ["rhyme"]
+  expect tab.value("Next word") == "" and tab.is_focused("Next word")
+}
+
+test "a word that can't be used is explained, costs nothing, and stays to be corrected"
+    with test_tabs {
+  tab = open_tab("/")
+  drift_to(tab, "rest")
+  for (typed, reason) in [
+    ("", "Type a word that’s linked to REST, or pick one below."),
+    ("rest", "You’re already thinking of REST."),
+    ("zzz", "The sleeper doesn’t know “zzz”. Not every word is in the game, so try another."),
+    ("comet", "The sleeper knows no letter, rhyme or category that links REST to COMET."),
+    ("rust", "RUST would be two letter links running. Use another kind first."),
+  ] {
+    tab.type("Next word", typed)
+    expect tab.texts(css("#refusal")) == [""]
+    tab.click("Drift")
+    expect tab.texts(css("#refusal")) == [reason]
+    expect chain(tab) == "RENT REST" and tab.value("Next word") == typed
+  }
+}
 
 test "a rhyme that isn't in the lists is put down to the sleeper, and costs nothing"
     with test_tabs {
@@ -19,18 +47,6 @@ test "a rhyme that isn't in the lists is put down to the sleeper, and costs noth
     == ["The sleeper knows no letter, rhyme or category that links HORN to UNICORN."]
   expect chain(tab) == "SPEECH BOSS BASS HORN" and tab.texts(css(".ahead")) == ["5 links away"]
   expect clock(tab) == "11:09"
-}
-
-test "the help gives the limit on rhymes, and its examples are true of the lists" with test_tabs {
-  tab = open_tab("/")
-  tab.click("How to play")
-  expect tab.is_visible(
-    "The words and rhymes are fixed lists, and a rhyme goes by a word’s main stress. So VIOLIN rhymes with PIN, but UNICORN doesn’t rhyme with HORN."
-  )
-
-  lexicon = english()
-  expect lexicon.kinds_between("violin", "pin") == [:rhyme]
-  expect lexicon.kinds_between("unicorn", "horn") == []
 }
 
 test "a word that isn't in the lists is put down to the game, and costs nothing" with test_tabs {

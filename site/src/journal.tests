@@ -1,6 +1,5 @@
 import test_tabs { css, open_tab }
 import ./player { drift_to }
-import ./shelves { SavedNight, store_night }
 
 with test_tabs
 
@@ -35,16 +34,4 @@ test "a dream that's won in one tab is kept, though another was about to give up
   tab.click("Dream journal")
   expect tab.is_visible("Night 2")
   expect tab.texts(css(".entry strong")) == ["RENT → CASH → CASE → SPACE → COMET"]
-}
-
-test "a tab that lacks a night's words doesn't play that night with its own" {
-  tab = open_tab("/")
-  store_night(tab, SavedNight { edition: 99 })
-  expect not tab.is_visible("Next word") and tab.count(css(".thought")) == 0
-  expect tab.has_text(css("main"), "Reload the page")
-
-  // After a rollback, reloading wouldn't help.
-  tab.click("Start a fresh night")
-  drift_to(tab, "lead said sand ocean")
-  expect tab.is_visible("Night 2") and tab.count(css(".dreamscape")) == 1
 }

@@ -1,7 +1,7 @@
 import ./editions { english_editions }
 import ./model { Model }
 
-// Checks a night against the ticket's words, by the plain model and not by `flaw`.
+// Checks a night against README.md's rules, by the plain model and not by `flaw`.
 fn expect_as_wished(editions: Editions, wish: Wish, night: OwnNight) {
   Plan { nag, earlier, dream } = night.plan
   expect (nag, night.category, night.length) == (wish.word, wish.category, wish.length)

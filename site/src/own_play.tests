@@ -1,6 +1,6 @@
 // An own night on the page, once it has begun.
 import test_tabs { css, open_tab }
-import ./player { chain, clock, drift_to }
+import ./player { chain, clock, drift_to, scene }
 import ./shelves { SavedNight, store_mortgage_night, store_night }
 
 with test_tabs
@@ -42,8 +42,7 @@ test "a word that was brought jolts like any worry, and its night can be tried a
   expect tab.texts(css(".aftermath"))
     == ["Now RENT is a worry too, and it shook CENT off the chain."]
   expect tab.is_visible("No sleep tonight") and clock(tab) == "6:00"
-  expect tab.attribute(css(".bedroom"), "aria-label")
-    == "The sleeper is still up at dawn. The clock says 6:00."
+  expect scene(tab) == "The sleeper is still up at dawn. The clock says 6:00."
 
   tab.click("Try this night again")
   expect tab.texts(css(".night-number")) == ["Your own night"]

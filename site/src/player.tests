@@ -57,3 +57,6 @@ pub fn expect_barred(tab: BrowserTab, typed: Str) {
     == ["You’ve just come from {word}. Step back if you want to return to it."]
   expect (chain(tab), clock(tab), tab.texts(css(".worries")), stored_diary(tab)) == before
 }
+
+// How the bedroom is described to a screen reader.
+pub fn scene(tab: BrowserTab) -> Text? { tab.attribute(css(".bedroom"), "aria-label") }

@@ -1,11 +1,53 @@
 import test_tabs { css, open_tab }
 import ./player { chain, drift_to }
 import ./shelves {
-  Shelf, before_crash_safety, earlier_shelves, night_2_diary, store_diary, stored_diary,
-  todays_shelf,
+  SavedNight, Shelf, before_crash_safety, earlier_shelves, night_2_diary, store_diary, store_night,
+  stored_diary, todays_shelf,
 }
 
 with test_tabs
+
+test "the night is still there after a reload, and is the same in another tab" {
+  tab = open_tab("/")
+  other = open_tab("/")
+  drift_to(tab, "tent")
+  drift_to(other, "camp")
+  tab.reload()
+  expect chain(tab) == "RENT TENT CAMP" and chain(other) == "RENT TENT CAMP"
+}
+
+test "the game goes on when nothing can be saved, or what was saved is damaged" {
+  tab = open_tab("/")
+  store_diary(tab, `{"tonight":{"number":0`)
+  tab.reload()
+  tab.set_storage_full(true)
+  drift_to(tab, "tent camp")
+  expect chain(tab) == "RENT TENT CAMP"
+}
+
+test "a saved chain that breaks the rules isn't believed" {
+  tab = open_tab("/")
+  store_night(tab, SavedNight { earlier: [], moves: "tent:rhyme comet:category" })
+  expect chain(tab) == "RENT TENT" and tab.count(css(".dreamscape")) == 0
+}
+
+test "a saved night that could never have been dealt is still shown, and can be left" {
+  set_time_limit(120s)
+  tab = open_tab("/")
+  for (night, heading) in [
+    (SavedNight { nag: "", earlier: [""], dream: "" }, "Asleep at 11:00"),
+    (SavedNight { nag: "çà", earlier: [], dream: "çà" }, "Asleep at 11:00"),
+    (SavedNight { nag: "çà", earlier: ["zzz"] }, "No sleep tonight"),
+    (SavedNight { earlier: ["rent", "rent"], dream: "zzz" }, "No sleep tonight"),
+  ] {
+    for (edition, shown) in [(1, heading), (99, "Tonight has newer words")] {
+      store_night(tab, SavedNight { ..night, edition })
+      expect tab.has_text(css("main"), shown)
+      tab.click("Start a fresh night")
+      expect tab.is_visible("Night 2") and chain(tab) == "LEAK"
+    }
+  }
+}
 
 test "a dream outlasts a browser that's killed just after it was won" {
   tab = open_tab("/")
@@ -64,4 +106,16 @@ test "however a night is left, no other night goes with it" {
   for button in buttons.split_text(", ") { tab.click(button) }
 
   expect tab.is_visible("Night 2") and chain(tab) == "LEAK LEAD"
+}
+
+test "a tab that lacks a night's words doesn't play that night with its own" {
+  tab = open_tab("/")
+  store_night(tab, SavedNight { edition: 99 })
+  expect not tab.is_visible("Next word") and tab.count(css(".thought")) == 0
+  expect tab.has_text(css("main"), "Reload the page")
+
+  // After a rollback, reloading wouldn't help.
+  tab.click("Start a fresh night")
+  drift_to(tab, "lead said sand ocean")
+  expect tab.is_visible("Night 2") and tab.count(css(".dreamscape")) == 1
 }

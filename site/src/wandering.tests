@@ -43,7 +43,7 @@ fn read_screen(tab: BrowserTab) -> Screen {
   }
 }
 
-// How a night begins is pinned in nights.tests, so here it's taken from the page.
+// How a night begins is pinned in dealing.tests, so here it's taken from the page.
 fn model_at_bedtime(tab: BrowserTab, lexicon: Frozen<Lexicon>) -> Model {
   [nag, dream] = tab.texts(css(".trail .word")).map(word => word.lower_ascii()) else {
     panic("a night begins with no chain")
