@@ -6,7 +6,7 @@ import ./helpers { via }
 import ./lexicon { Lexicon, english }
 import ./model { Model }
 import ./night { Night, Plan }
-import ./player { chain, clock, drift_to }
+import ./player { chain, clock, drift_to, wish_for }
 import ./wording { complaint }
 
 test "a word that's linked in two ways can be reached by either" with test_tabs {
@@ -59,6 +59,18 @@ test "a word that isn't in the lists is put down to the game, and costs nothing"
     == ["The sleeper knows no letter, rhyme or category that links RENT to MOON."]
   expect chain(tab) == "RENT" and clock(tab) == "11:00"
   expect not tab.has_text(css("body"), "straight back")
+}
+
+test "any capital is lowered in the next word, but only A to Z are in a worry" with test_tabs {
+  ski_with_a_kelvin_sign = "S\u{212a}I"
+  tab = open_tab("/")
+  drift_to(tab, "CAFÉ")
+  expect tab.texts(css("#refusal"))
+    == ["The sleeper doesn’t know “café”. Not every word is in the game, so try another."]
+  drift_to(tab, "FEE {ski_with_a_kelvin_sign}")
+  expect chain(tab) == "RENT FEE SKI"
+  wish_for(tab, ski_with_a_kelvin_sign)
+  expect tab.texts(css("#wish-refusal")) == ["A worry can only have the letters A to Z."]
 }
 
 // Types each word at each step of a chain that has every kind of link.

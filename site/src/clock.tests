@@ -1,6 +1,6 @@
 import test_tabs { css, open_tab }
 import ./player { clock, drift_to, scene }
-import ./shelves { store_diary, stored_diary }
+import ./shelves { SavedNight, store_diary, store_night, stored_diary }
 
 with test_tabs
 
@@ -37,4 +37,28 @@ test "a night that's won after dawn shows when it was won" {
   tab = open_tab("/")
   drift_to(tab, "rant ".repeat(18) + "cash case space comet")
   expect tab.has_text(css(".asleep h2"), "Asleep at 6:42,") and clock(tab) == "6:42"
+}
+
+test "the jolt that loses a night can take the clock past dawn, and another try starts at eleven" {
+  set_time_limit(120s)
+  tab = open_tab("/")
+  drift_to(tab, "rant ".repeat(15))
+  tab.click("Count a sheep")
+  drift_to(tab, "fee")
+  tab.click("Count a sheep")
+  drift_to(tab, "ski")
+  tab.click("Step back")
+  drift_to(tab, "ski")
+  expect clock(tab) == "5:44"
+  drift_to(tab, "sky")
+  expect tab.is_visible("No sleep tonight") and clock(tab) == "6:09"
+  tab.click("Try this night again")
+  expect clock(tab) == "11:00"
+}
+
+test "a night that's lost before its first move shows 6:00" {
+  tab = open_tab("/")
+  store_night(tab, SavedNight { earlier: ["moon", "lie"] })
+  tab.reload()
+  expect tab.is_visible("No sleep tonight") and clock(tab) == "6:00"
 }

@@ -47,6 +47,44 @@ test "a later release's diary is carried over in place of the first's, and left 
   expect tab.texts(css(".entry strong")) == ["RENT → TENT"]
 }
 
+test "the newest of the earlier diaries is the one that's opened" {
+  tab = open_tab("/")
+  store_night(tab, SavedNight { moves: "cash:category" }, shelf: before_crash_safety)
+  store_diary(tab, night_2_diary("lead:letter"), shelf: before_own_nights)
+  night_3 = SavedNight { number: 3, nag: "boss", earlier: ["move", "rent", "text"], dream: "kite" }
+  store_night(tab, night_3, shelf: before_bounce_rule)
+  tab.reload()
+  expect tab.is_visible("Night 3") and chain(tab) == "BOSS"
+
+  store_diary(tab, none, shelf: before_bounce_rule)
+  tab.reload()
+  expect tab.is_visible("Night 2") and chain(tab) == "LEAK LEAD"
+}
+
+test "if the newest is damaged, the one before it is opened with a warning, and both are left alone" {
+  tab = open_tab("/")
+  store_diary(tab, night_2_diary("lead:letter"), shelf: before_own_nights)
+  store_diary(tab, "damaged", shelf: before_bounce_rule)
+  tab.reload()
+  expect chain(tab) == "LEAK LEAD" and clock(tab) == "11:03"
+  expect tab.has_text(css("body"), "Your saved dreams couldn’t be read")
+
+  drift_to(tab, "said")
+  tab.reload()
+  expect chain(tab) == "LEAK LEAD SAID" and clock(tab) == "11:06"
+  expect not tab.has_text(css("body"), "couldn’t be read")
+  expect stored_diary(tab, shelf: before_own_nights) == night_2_diary("lead:letter")
+  expect stored_diary(tab, shelf: before_bounce_rule) == "damaged"
+}
+
+test "a tab that still shows an earlier diary adds its move to the one that another tab has saved" {
+  tab = open_tab("/")
+  store_diary(tab, night_2_diary(""), shelf: before_bounce_rule)
+  store_diary(tab, night_2_diary("lead:letter"), is_heard: false)
+  tab.click("Count a sheep")
+  expect chain(tab) == "LEAK LEAD" and clock(tab) == "11:13"
+}
+
 test "an earlier release can't overwrite the diary that's kept now" {
   shelf = each(earlier_shelves)
   tab = open_tab("/")
@@ -139,6 +177,22 @@ test "the line stays at a dead end and after a jolt, and goes once the night is 
   expect tab.count(css(".jolt")) == 1 and says_bouncing_is_allowed(tab)
   drift_to(tab, "fee ski sky")
   expect tab.is_visible("No sleep tonight") and not says_bouncing_is_allowed(tab)
+}
+
+test "the help still gives the old rule once that night is lost, until it's tried again" {
+  tab = open_old_night(SavedNight { moves: "tent:letter rent:rhyme" })
+  tab.click("Step back")
+  drift_to(tab, "fee ski sky")
+  expect clock(tab) == "6:00" and not says_bouncing_is_allowed(tab) and help_allows_bouncing(tab)
+  tab.click("Try this night again")
+  expect not says_bouncing_is_allowed(tab) and not help_allows_bouncing(tab)
+}
+
+test "the help still gives the old rule once that night is won" {
+  tab = open_old_night(SavedNight { moves: "tent:letter rent:rhyme" })
+  tab.click("Step back")
+  drift_to(tab, "cash case space comet")
+  expect tab.count(css(".dreamscape")) == 1 and clock(tab) == "11:40" and help_allows_bouncing(tab)
 }
 
 test "an unfinished night isn't lost or made longer by the new rule" {

@@ -1,6 +1,6 @@
 import test_tabs { css, open_tab }
 import ./player { chain, drift_to }
-import ./shelves { SavedNight, store_night }
+import ./shelves { SavedNight, store_diary, store_night, stored_diary }
 
 with test_tabs
 
@@ -46,6 +46,21 @@ test "a dead end only asks for a step back" {
   expect tab.count(css(".sleepless")) == 0 and tab.texts(css(".ahead")) == ["no way on"]
   tab.click("Step back")
   expect tab.texts(css(".note")) == ["You let go of WALLET."] and chain(tab) == "RENT"
+}
+
+test "a sheep that's counted at a dead end, by a tab that's behind, is lost too" {
+  tab = open_tab("/")
+  drift_to(tab, "wallet")
+  tab.click("Step back")
+  behind = stored_diary(tab)
+  drift_to(tab, "wallet")
+  ahead = stored_diary(tab)
+  store_diary(tab, behind)
+  store_diary(tab, ahead, is_heard: false)
+  tab.click("Count a sheep")
+  expect chain(tab) == "RENT WALLET"
+  expect tab.texts(css(".note"))
+    == ["The sheep is lost too. There’s no calm way on from here, so step back."]
 }
 
 test "a lost night names each worry that's near the dream, and is given up without a question" {
