@@ -1,8 +1,7 @@
 // Makes up each night from its number, so that it's the same night for everyone.
 import random
 import ./lexicon { Lexicon, Link }
-import ./night { Night, Plan }
-import ./search { leads_to, shortest_route }
+import ./night { Night, Plan, best_route, can_be_won }
 import ./stories { stories }
 
 pub type NightNumber = Int where it >= 1
@@ -15,14 +14,6 @@ table earlier_worry_count(number: NightNumber) -> Int {
   3..=5 => 3
   6..=9 => 4
   else  => 5
-}
-
-pub spec fn can_be_won(night: Night) -> Bool {
-  any route: List<Link> { leads_to(night.mind, night.start, route, night.dream) }
-}
-
-pub fn best_route(night: Night) -> List<Link>? {
-  shortest_route(night.mind, night.start, night.dream)
 }
 
 // Each earlier worry is put where it spoils the best route so far, if one can be. Nothing but

@@ -1,8 +1,9 @@
 // All that's saved: tonight's moves, and those of the earlier nights that were won.
 import json { Json }
-import ./dealing { NightNumber, can_be_won, deal, first_plan }
+import ./dealing { NightNumber, deal, first_plan }
 import ./editions { Editions }
 import ./game { Choices, Game, Move, Record, replay }
+import ./night { can_be_won }
 import ./own { OwnNight, words_for }
 
 // `dreamed` has the earlier nights that were won, oldest first.

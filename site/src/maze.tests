@@ -1,7 +1,6 @@
 import random
-import ./dealing { best_route }
 import ./lexicon { english }
-import ./night { Night, Plan }
+import ./night { Night, Plan, best_route }
 
 test "a maze's route is as long as the proved search's, and there's one just when that has one" {
   set_time_limit(120s)

@@ -146,3 +146,12 @@ pub fn Night.outlook(self) -> Outlook {
   if shortest_route(@mind, @place(), @dream) is some(route) { return :drifting(route) }
   if shortest_route(@mind, @start, @dream) is none { :cut_off } else { :dead_end }
 }
+
+pub spec fn can_be_won(night: Night) -> Bool {
+  any route: List<Link> { leads_to(night.mind, night.start, route, night.dream) }
+}
+
+// A shortest route from the nagging thought, with the worries as they are now.
+pub fn best_route(night: Night) -> List<Link>? {
+  shortest_route(night.mind, night.start, night.dream)
+}

@@ -1,10 +1,9 @@
 // A night that's made from the player's own worry, and the rules that it has to keep.
 import json { Json }
 import unicode
-import ./dealing { best_route }
 import ./editions { Edition, Editions }
 import ./lexicon { Lexicon }
-import ./night { Night, Plan }
+import ./night { Night, Plan, best_route }
 
 pub type Length = ordinary | long
 pub Length is Json

@@ -1,12 +1,11 @@
 // What a player can count on, in the brief's own terms. These don't use the helpers that the rules
 // are written with, so a slip in one of those would show here.
 import ./clock { bedside, the_clock_stops_at_dawn_or_at_the_loss }
-import ./dealing { best_route }
 import ./editions { Editions }
 import ./entry { links_to, problem_with }
 import ./game { Game, Move, Record, replay }
 import ./lexicon { Kind, Lexicon, Link }
-import ./night { Jolt, Night, Outlook }
+import ./night { Jolt, Night, Outlook, best_route }
 import ./own { OwnNight }
 import ./routes { Mind, Place, place_after }
 import ./search { leads_to }

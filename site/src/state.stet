@@ -1,12 +1,12 @@
 // What the page knows. Only the moves are stored, and everything else follows from them.
 import storage
 import ./clock { bedside_minutes }
-import ./dealing { best_route }
 import ./diary { Diary, fresh_night, game_of }
 import ./editions { english_editions }
 import ./game { Game, Move, Record, Title, time_after }
 import ./lexicon { Link }
 import ./making { Wish, make_night }
+import ./night { best_route }
 import ./own { OwnNight }
 import ./sending { Offer, offer_in }
 
