@@ -2,9 +2,10 @@
 import json { Json }
 import ./dealing { NightNumber, deal, first_plan }
 import ./editions { Editions }
-import ./game { Choices, Game, Move, Record, replay }
+import ./game { Choices, Game, Move, Record, game_of }
 import ./night { can_be_won }
-import ./own { OwnNight, words_for }
+import ./old_rule { needs_bounces, with_newest_rule }
+import ./own { OwnNight }
 
 // `dreamed` has the earlier nights that were won, oldest first.
 pub type Diary {
@@ -53,46 +54,12 @@ pub fn Diary.next_number(self, editions: Editions) -> NightNumber {
 
 pub fn Diary.own_night(self, editions: Editions, night: OwnNight) -> Record {
   claim result.title() == :own(night) and result.moves.is_empty()
-  claim result.number == @tonight.number and result.may_bounce == night.needs_bounces(editions)
+  claim result.number == @tonight.number and result.may_bounce == needs_bounces(editions, night)
+  claim identical(game_of(editions, result).night, night.at_bedtime(editions))
 
   own = Choices { category: night.category, length: night.length }
-  may_bounce = night.needs_bounces(editions)
+  may_bounce = needs_bounces(editions, night)
   Record { number: @tonight.number, edition: night.edition, plan: night.plan, own, may_bounce }
-}
-
-pub fn game_of(editions: Editions, record: Record) -> Game {
-  claim if record.title() is :own(night) and record.moves.is_empty() {
-    identical(result.night, night.played_by(editions.lexicon(night.edition), record.may_bounce))
-  }
-
-  // Only a night that brought a word has anything but its edition's words.
-  claim if record.own?.category is none {
-    identical(result.night.mind.lexicon, editions.lexicon(record.edition))
-  }
-
-  replay(words_for(editions.lexicon(record.edition), record.plan.nag, record.own?.category), record)
-}
-
-// Bars bouncing in a night that allows it, unless that would change how it has gone, lose it, or
-// spoil an own night's length.
-fn with_newest_rule(editions: Editions, take record: Record) -> Record {
-  claim result == Record { ..old record, may_bounce: result.may_bounce }
-  claim (old record).may_bounce or not result.may_bounce
-
-  // No saved move is given another meaning, so no dream is lost, and nor is a night.
-  spec was = game_of(editions, old record)
-  spec now = game_of(editions, result)
-  claim now.night.chain == was.night.chain and now.night.is_asleep() == was.night.is_asleep()
-  claim now.jolts == was.jolts and now.minutes_awake == was.minutes_awake
-  claim result == old record or now.night.outlook() is not :cut_off
-  claim if result.title() is :own(night) and night.needs_bounces(editions) { result == old record }
-
-  if not record.may_bounce or not editions.has(record.edition) { return record }
-  if record.title() is :own(night) and night.needs_bounces(editions) { return record }
-  barred = Record { ..record, may_bounce: false }
-  game = game_of(editions, barred)
-  is_unharmed = game.is_like(game_of(editions, record)) and game.night.outlook() is not :cut_off
-  if is_unharmed { barred } else { record }
 }
 
 pub fn Diary.same_night(self, editions: Editions) -> Record {

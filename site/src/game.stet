@@ -2,10 +2,10 @@
 // it's needed. So no saved text, however it was changed, can give a chain that breaks them.
 import json { Json }
 import ./dealing { NightNumber }
-import ./editions { Edition }
+import ./editions { Edition, Editions }
 import ./lexicon { Lexicon, Link }
 import ./night { Jolt, Night, Plan }
-import ./own { Length, OwnNight }
+import ./own { Length, OwnNight, words_for }
 import ./routes { place_at }
 
 pub type Move = step(Link) | back | count_sheep
@@ -15,8 +15,8 @@ pub Move is Json
 pub data Choices is Json { category: Text? = none, length: Length }
 
 // The nights that were saved with no edition were all played in the first. An own night has no
-// number, so its `number` is that of the numbered night that the player last left. The nights
-// that were saved with no `may_bounce` were played before it was barred.
+// number, so its `number` is that of the numbered night that the player last left. old_rule.stet
+// says which nights have `may_bounce`.
 pub data Record is Json {
   number: NightNumber,
   edition: Edition = 1,
@@ -39,6 +39,7 @@ pub fn Record.title(self) -> Title {
   })
 }
 
+// Every night that's played begins here, whether it's numbered or an own one.
 pub fn Record.at_bedtime(self, lexicon: Frozen<Lexicon>) -> Night {
   Night(lexicon, @plan, may_bounce: @may_bounce)
 }
@@ -99,6 +100,20 @@ pub fn replay(lexicon: Frozen<Lexicon>, record: Record) -> Game {
   game
 }
 
+// Replays a saved night with the words that it began with.
+pub fn game_of(editions: Editions, record: Record) -> Game {
+  claim if record.title() is :own(night) and record.moves.is_empty() {
+    identical(result.night, night.played_by(editions.lexicon(night.edition), record.may_bounce))
+  }
+
+  // Only a night that brought a word has anything but its edition's words.
+  claim if record.own?.category is none {
+    identical(result.night.mind.lexicon, editions.lexicon(record.edition))
+  }
+
+  replay(words_for(editions.lexicon(record.edition), record.plan.nag, record.own?.category), record)
+}
+
 // Each move is made once, in order. It's none only if one of them panics, as when a count
 // overflows.
 pub spec fn Game.after_all(self, moves: [Move]) -> Game? {
@@ -145,14 +160,6 @@ fn Game.count_sheep(edit self) {
   @latest = :counted_sheep
   @sheep += 1
   @minutes_awake += minutes_for_sheep
-}
-
-// Whether the two have gone the same way so far, whichever rule each has on bouncing.
-pub fn Game.is_like(self, other: Game) -> Bool {
-  (@latest, @sheep, @minutes_awake) == (other.latest, other.sheep, other.minutes_awake)
-    and @jolts == other.jolts
-    and @night.chain == other.night.chain
-    and @night.is_asleep() == other.night.is_asleep()
 }
 
 // The time of the latest move.

@@ -4,6 +4,7 @@ import ./editions { Editions }
 import ./lexicon { Lexicon }
 import ./maze { Maze }
 import ./night { Plan }
+import ./old_rule { needs_bounces }
 import ./own { Length, OwnNight, fewest_worries, most_worries, words_for }
 import ./stories { earlier_worries, stories }
 
@@ -18,7 +19,7 @@ const tries_per_dream = 20
 pub fn make_night(editions: Editions, wish: Wish, last_dream: Text?, seed: Int) -> OwnNight? {
   claim if result is some(night) {
     night.flaw(editions) is none
-      and not night.needs_bounces(editions)
+      and not needs_bounces(editions, night)
       and night.edition == editions.newest()
       and wish == Wish { word: night.plan.nag, category: night.category, length: night.length }
   }
@@ -31,7 +32,7 @@ pub fn make_night(editions: Editions, wish: Wish, last_dream: Text?, seed: Int) 
     length: wish.length,
   }
 
-  if night.flaw(editions) is not none or night.needs_bounces(editions) {
+  if night.flaw(editions) is not none or needs_bounces(editions, night) {
     panic("a night that's found keeps the rules")
   }
 

@@ -3,7 +3,8 @@ import json { Json }
 import unicode
 import ./editions { Edition, Editions }
 import ./lexicon { Lexicon }
-import ./night { Night, Plan, best_route }
+import ./night { Night, Plan }
+import ./old_rule { needs_bounces, rule_that_fits }
 
 pub type Length = ordinary | long
 pub Length is Json
@@ -49,23 +50,14 @@ pub fn words_for(lexicon: Frozen<Lexicon>, word: Str, category: Text?) -> Frozen
   Frozen.of(lexicon.value.with_word(word, name))
 }
 
-pub fn OwnNight.at_bedtime(self, editions: Editions) -> Night {
-  @played_by(editions.lexicon(@edition), may_bounce: @needs_bounces(editions))
-}
-
-// Links were sent while a route could bounce, and some of their nights can't be won without that,
-// or not at their length. Those have to go on opening, so they keep the old rule.
-pub fn OwnNight.needs_bounces(self, editions: Editions) -> Bool {
-  lexicon = editions.lexicon(@edition)
-  not @has_its_length(lexicon, may_bounce: false) and @has_its_length(lexicon, may_bounce: true)
-}
-
+// How the night would begin by either rule on bouncing. It's for checking a night, not playing one.
 pub fn OwnNight.played_by(self, lexicon: Frozen<Lexicon>, may_bounce: Bool) -> Night {
   Night(words_for(lexicon, @plan.nag, @category), @plan, may_bounce: may_bounce)
 }
 
-fn OwnNight.has_its_length(self, lexicon: Frozen<Lexicon>, may_bounce: Bool) -> Bool {
-  best_route(@played_by(lexicon, may_bounce)) is some(route) and @length.fits(route.size)
+// How it does begin, for claims to speak of. The page begins it from a Record, like any other.
+pub spec fn OwnNight.at_bedtime(self, editions: Editions) -> Night {
+  @played_by(editions.lexicon(@edition), may_bounce: needs_bounces(editions, self))
 }
 
 pub type Flaw =
@@ -103,6 +95,5 @@ fn OwnNight.flaw_with(self, lexicon: Frozen<Lexicon>) -> Flaw? {
     }
   }
 
-  if @has_its_length(lexicon, may_bounce: false) { return none }
-  if @has_its_length(lexicon, may_bounce: true) { none } else { :length }
+  if rule_that_fits(self, lexicon) is none { :length } else { none }
 }

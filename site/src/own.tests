@@ -69,20 +69,3 @@ test "the mortgage night has no flaw, and each way of spoiling it is found" {
     expect night.flaw(editions) == flaw
   }
 }
-
-test "a night keeps the old rule just if it needs a bounce to be won at its length" {
-  editions = english_editions()
-  for (nag, earlier, dream, length, needs_bounces, links) in [
-    // This takes 5 links either way.
-    ("chalk", "cough move", "hammock", Length.ordinary, false, 5),
-    // This takes 5 links with a bounce, and 6 without.
-    ("prairie", "vet flu tooth", "hammock", Length.ordinary, true, 5),
-    ("prairie", "vet flu tooth", "hammock", Length.long, false, 6),
-    // This has no route without one.
-    ("bill", "jail text grief date vet", "island", Length.long, true, 6),
-  ] {
-    night = OwnNight { ..with_plan(nag, earlier, dream), category: none, length }
-    expect night.flaw(editions) is none and night.needs_bounces(editions) == needs_bounces
-    expect best_route(night.at_bedtime(editions))?.size == links
-  }
-}

@@ -290,7 +290,7 @@ pub proof fn a_won_night_had_a_route_at_bedtime(lexicon: Frozen<Lexicon>, record
 }
 
 // Every own night that's made or opened has no flaw. These say what that means at bedtime, and
-// `game_of` claims that the page is given that same night to show.
+// `Diary.own_night` claims that the page is given that same night to show.
 pub proof fn an_own_night_can_be_won_at_its_length(own: OwnNight, editions: Editions) {
   require own.flaw(editions) is none
 

@@ -1,9 +1,9 @@
 // What the page knows. Only the moves are stored, and everything else follows from them.
 import storage
 import ./clock { bedside_minutes }
-import ./diary { Diary, fresh_night, game_of }
+import ./diary { Diary, fresh_night }
 import ./editions { english_editions }
-import ./game { Game, Move, Record, Title, time_after }
+import ./game { Game, Move, Record, Title, game_of, time_after }
 import ./lexicon { Link }
 import ./making { Wish, make_night }
 import ./night { best_route }
