@@ -4,9 +4,9 @@ import ./bedroom { Bedroom }
 import ./invitation { Invitation }
 import ./masthead { Masthead }
 import ./morning { Asleep }
-import ./saving { Outdated, UnreadableWarning }
 import ./state
 import ./thinking { Thinking }
+import ./warnings { Outdated, UnreadableWarning }
 import ./wishing { WishForm }
 import ./worries { Worries }
 

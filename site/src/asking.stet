@@ -1,5 +1,5 @@
 // The field where the player types the next word.
-import ./entry { links_to, problem_with, tidy }
+import ./entry { links_to, problem_with, tidy_next_word }
 import ./lexicon { Link }
 import ./state
 import ./wording { complaint, loud }
@@ -13,11 +13,11 @@ pub view WordField() {
   live here = state.night.place().word
 
   // Enter takes the first link, so the one that a sheep has suggested goes first.
-  live links = links_to(state.night, tidy(@typed)).sorted_by(link => state.hint != link)
+  live links = links_to(state.night, tidy_next_word(@typed)).sorted_by(link => state.hint != link)
 
   fn submit() {
     if @links.first() is some(link) { return state.play(:step(link)) }
-    word = tidy(@typed)
+    word = tidy_next_word(@typed)
     @refusal = complaint(problem_with(state.night, word), @here, word)
   }
 

@@ -11,7 +11,9 @@ pub type Problem =
   | unlinked
   | just_used(Kind)  // It's linked, but only in the way that the last step was.
 
-pub fn tidy(typed: Str) -> Text { unicode.lower(unicode.trim(typed)) }
+// Puts the word that's typed for a step as the lists would have it. It's only looked up, or quoted
+// in a refusal, so every capital is lowered. `tidy_worry` is stricter, since a worry is kept.
+pub fn tidy_next_word(typed: Str) -> Text { unicode.lower(unicode.trim(typed)) }
 
 // The links by which the sleeper could step to this word.
 pub fn links_to(night: Night, word: Str) -> List<Link> {

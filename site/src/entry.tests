@@ -1,7 +1,7 @@
 import ./helpers { toy_lexicon, via }
 import ./night { Plan }
 
-expect tidy("  TeNt\u{a0}") == "tent"
+expect tidy_next_word("  TeNt\u{a0}") == "tent"
 
 test "a typed word gives the links that can be used, or the reason why there's none" {
   var night = Night(toy_lexicon(), Plan { nag: "rent", earlier: [], dream: "moon" })

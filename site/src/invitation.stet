@@ -3,13 +3,13 @@ import browser
 import icons { Icon }
 import router
 import widgets/dialog
-import widgets/toasts
+import ./copying { copy_and_say }
 import ./leaving { leave_tonight_for }
-import ./own { Flaw, OwnNight }
-import ./saving { UnreadableWarning }
+import ./own { OwnNight }
 import ./sending { fragment_for }
 import ./state
-import ./wording { loud, worry_complaint }
+import ./warnings { UnreadableWarning }
+import ./wording { flaw_complaint, loud }
 
 pub view CopyLink(night: OwnNight) {
   <button class="small" on.click={copy_link(night)}><Icon name={icons.link}/>"Copy a link"</button>
@@ -19,11 +19,7 @@ action copy_link(night: OwnNight) {
   skip if running
 
   path = router.url.cut('#').0.cut('?').0
-  if await Clipboard.write("{window.origin}{path}#{fragment_for(night)}") {
-    toasts.show("The link is copied.", kind: :success)
-  } else {
-    toasts.show("This browser wouldn’t copy it.", kind: :error)
-  }
+  await copy_and_say("{window.origin}{path}#{fragment_for(night)}", "The link is copied.")
 }
 
 // The link stays in the address until it's answered, so a reload can fetch the words that it needs.
@@ -34,7 +30,7 @@ pub view Invitation() {
   match @offer {
     :nothing => {}
     :unreadable => <Refusal reason="It can’t be read. Part of it may have been cut off."/>
-    :flawed(flaw) => <Refusal reason={explain(flaw)}/>
+    :flawed(flaw) => <Refusal reason={flaw_complaint(flaw)}/>
     :night(night) => <Question night={night} key={@fragment}/>
   }
 }
@@ -76,15 +72,4 @@ view Refusal(reason: Str) {
     <p>{reason}</p>
     <footer><button class="primary" on.click={put_link_away()}>"Back to bed"</button></footer>
   </dialog.AlertDialog>
-}
-
-fn explain(flaw: Flaw) -> Text {
-  match flaw {
-    :newer_words => "It needs newer words than this page has. Try reloading the page."
-    :word(problem) => "Its worry breaks the rules. {worry_complaint(problem)}"
-    :category => "Its worry isn’t in a category that it could have been given."
-    :earlier_worries => "It needs two to five different earlier worries that the sleeper knows."
-    :too_near(worry, word) => "Its earlier worry {loud(worry)} is within one link of {loud(word)}."
-    :length => "Its dream can’t be reached, or isn’t as far away as it should be."
-  }
 }

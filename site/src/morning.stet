@@ -1,7 +1,7 @@
 // The end of a night on which the sleeper got to sleep.
 import icons { Icon }
-import widgets/toasts
 import ./bedroom { Bedroom }
+import ./copying { copy_and_say }
 import ./dreamscape { Dreamscape }
 import ./game { Game }
 import ./lexicon { Link }
@@ -55,9 +55,5 @@ action copy_dream(game: Game) {
 
   name = if game.title is :numbered(number) { "night {number}" } else { night_name(game.title) }
   text = "Drifting Off to Sleep, {name}: asleep at {game.clock()}.\n{tell(game.night)}"
-  if await Clipboard.write(text) {
-    toasts.show("The dream is copied.", kind: :success)
-  } else {
-    toasts.show("This browser wouldn’t copy it.", kind: :error)
-  }
+  await copy_and_say(text, "The dream is copied.")
 }

@@ -2,7 +2,7 @@
 import ./entry { Problem }
 import ./game { Title }
 import ./lexicon { Kind, Lexicon }
-import ./own { WordProblem }
+import ./own { Flaw, WordProblem }
 
 pub fn loud(word: Str) -> Text { word.upper_ascii() }
 
@@ -80,6 +80,18 @@ pub table worry_complaint(problem: WordProblem) -> Str {
   :not_letters   => "A worry can only have the letters A to Z."
   :too_short     => "A worry needs at least 2 letters."
   :too_long      => "A worry can have at most 12 letters."
+}
+
+// Why a link to an own night won't open.
+pub fn flaw_complaint(flaw: Flaw) -> Text {
+  match flaw {
+    :newer_words => "It needs newer words than this page has. Try reloading the page."
+    :word(problem) => "Its worry breaks the rules. {worry_complaint(problem)}"
+    :category => "Its worry isn’t in a category that it could have been given."
+    :earlier_worries => "It needs two to five different earlier worries that the sleeper knows."
+    :too_near(worry, word) => "Its earlier worry {loud(worry)} is within one link of {loud(word)}."
+    :length => "Its dream can’t be reached, or isn’t as far away as it should be."
+  }
 }
 
 // Gives "A", "A and B" or "A, B and C".
