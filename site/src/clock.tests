@@ -4,6 +4,11 @@ import ./shelves { SavedNight, store_diary, store_night, stored_diary }
 
 with test_tabs
 
+test "the clock goes past midnight and round again" {
+  expect [0, 3, 41, 59, 60, 125, 780].map(time_after)
+    == ["11:00", "11:03", "11:41", "11:59", "12:00", "1:05", "12:00"]
+}
+
 test "a lost night runs on to 6:00, or shows when it was lost if that was later" {
   set_time_limit(120s)
   (jolts, time) = each((0, "6:00"), (15, "6:00"), (16, "6:11"), (18, "7:01"), (30, "12:01"))

@@ -161,12 +161,3 @@ fn Game.count_sheep(edit self) {
   @sheep += 1
   @minutes_awake += minutes_for_sheep
 }
-
-// The time of the latest move.
-pub fn Game.clock(self) -> Text { time_after(@minutes_awake) }
-
-// The sleeper went to bed at eleven.
-pub fn time_after(minutes: Int) -> Text {
-  hour = (10 + minutes / 60) % 12 + 1
-  "{hour}:{(minutes % 60).zero_pad(2)}"
-}

@@ -11,7 +11,7 @@ test "a replay skips the moves that the rules refuse" {
     :back, :step(via(:letter, "moon")), :step(via(:rhyme, "tent")), :step(via(:rhyme, "bent")),
     :step(via(:letter, "rent")),
   ])
-  expect words_of(game.night.chain) == "tent" and game.clock() == "11:03"
+  expect words_of(game.night.chain) == "tent" and game.minutes_awake == 3
   expect game.latest == :drifted("rent", via(:rhyme, "tent"))
 }
 
@@ -24,11 +24,6 @@ test "steps, sheep and jolts move the clock, but a sheep counts once at each wor
     :step(via(:rhyme, "lamp")),
     :back,
   ])
-  expect (game.sheep, game.jolts.size, game.clock()) == (1, 1, "11:41")
+  expect (game.sheep, game.jolts.size, game.minutes_awake) == (1, 1, 41)
   expect game.latest == :let_go("tent")
-}
-
-test "the clock goes past midnight and round again" {
-  at = [0, 59, 60, 125, 780].map(minutes_awake => Game { ..played([]), minutes_awake }.clock())
-  expect at == ["11:00", "11:59", "12:00", "1:05", "12:00"]
 }

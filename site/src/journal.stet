@@ -1,5 +1,6 @@
 // The dreams that the sleeper has had, newest first.
 import widgets/dialog
+import ./clock { time_asleep }
 import ./dreamscape { Dreamscape }
 import ./game { Game }
 import ./invitation { CopyLink }
@@ -31,7 +32,7 @@ view Entry(game: Game) {
       </span>
       <span>
         <strong>{loud(game.night.words().join(" → "))}</strong>
-        <small>"{night_name(game.title)}, asleep at {game.clock()}"</small>
+        <small>"{night_name(game.title)}, asleep at {time_asleep(game)}"</small>
       </span>
     </button>
     if @is_open {

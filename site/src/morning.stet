@@ -1,6 +1,7 @@
 // The end of a night on which the sleeper got to sleep.
 import icons { Icon }
 import ./bedroom { Bedroom }
+import ./clock { time_asleep }
 import ./copying { copy_and_say }
 import ./dreamscape { Dreamscape }
 import ./game { Game }
@@ -18,7 +19,7 @@ pub view Asleep() {
 
   <main class="asleep" tabindex="-1" autofocus>
     <header>
-      <h2>"Asleep at {@game.clock()}, dreaming of " <em>{loud(@game.night.dream)}</em></h2>
+      <h2>"Asleep at {time_asleep(@game)}, dreaming of " <em>{loud(@game.night.dream)}</em></h2>
       <div class="row">
         <button on.click={copy_dream(@game)}><Icon name={icons.copy_icon}/>"Copy the dream"</button>
         <button on.click={state.begin_same_night()}>"Try this night again"</button>
@@ -54,6 +55,6 @@ action copy_dream(game: Game) {
   skip if running
 
   name = if game.title is :numbered(number) { "night {number}" } else { night_name(game.title) }
-  text = "Drifting Off to Sleep, {name}: asleep at {game.clock()}.\n{tell(game.night)}"
+  text = "Drifting Off to Sleep, {name}: asleep at {time_asleep(game)}.\n{tell(game.night)}"
   await copy_and_say(text, "The dream is copied.")
 }

@@ -1,11 +1,11 @@
 // What a player can count on, in the brief's own terms. These don't use the helpers that the rules
-// are written with, so a slip in one of those would show here.
-import ./clock { bedside, the_clock_stops_at_dawn_or_at_the_loss }
+// are written with, so a slip in one of those would show here. The clock's are in
+// clock_promises.stet.
 import ./editions { Editions }
 import ./entry { links_to, problem_with }
 import ./game { Game, Move, Record, replay }
 import ./lexicon { Kind, Lexicon, Link }
-import ./night { Jolt, Night, Outlook, best_route }
+import ./night { Jolt, Night, best_route }
 import ./own { OwnNight }
 import ./routes { Mind, Place, place_after }
 import ./search { leads_to }
@@ -67,49 +67,6 @@ pub proof fn saving_a_move_makes_it(
     if replay(lexicon, was).night.is_asleep() {
       identical(replay(lexicon, now), replay(lexicon, was))
     }
-  }
-}
-
-// No move turns the bedside clock back, whichever tab made it.
-pub proof fn the_clock_never_goes_back(
-  lexicon: Frozen<Lexicon>,
-  was: Record,
-  now: Record,
-  move: Move,
-) {
-  require now == Record { ..was, moves: now.moves } and now.moves == was.moves + [move]
-  require Game.new(lexicon, was) returns _
-  claim if bedside(lexicon, was) is some(before) and bedside(lexicon, now) is some(after) {
-    before.clock <= after.clock or is_too_long_for_a_list(after.game.night, after.outlook)
-  }
-
-  saving_a_move_makes_it(lexicon, was, now, move)
-  the_clock_stops_at_dawn_or_at_the_loss(lexicon, was, now, move)
-  if bedside(lexicon, was) is some(before) and bedside(lexicon, now) is some(after) {
-    a_lost_night_stays_lost(before.game.night, after.game.night)
-  }
-}
-
-// The chain and the route ahead would have over 2^48 links between them.
-spec fn is_too_long_for_a_list(night: Night, outlook: Outlook) -> Bool {
-  outlook is :drifting(route) and night.chain.size + route.size > Size.max_items()
-}
-
-proof fn a_lost_night_stays_lost(night: Night, later: Night) {
-  require later.follows(night)
-  claim if night.outlook() is :cut_off and later.outlook() returns outlook {
-    outlook is :cut_off or is_too_long_for_a_list(later, outlook)
-  }
-
-  prove every route: List<Link> {
-    if leads_to(later.mind, later.start, route, later.dream) {
-      leads_to(night.mind, night.start, route, night.dream)
-    }
-  }
-
-  // A way on from the end of the chain would make a route from the start.
-  if later.outlook() is :drifting(route) and later.chain.size + route.size <= Size.max_items() {
-    prove leads_to(later.mind, later.start, later.chain + route, later.dream)
   }
 }
 

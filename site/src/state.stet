@@ -1,8 +1,8 @@
 // What the page knows. Only the moves are stored, and everything else follows from them.
-import ./clock { bedside_minutes }
+import ./clock { bedside_minutes, time_after }
 import ./diary { Diary, fresh_night }
 import ./editions { Editions, english_editions }
-import ./game { Game, Move, Record, Title, game_of, time_after }
+import ./game { Game, Move, Record, Title, game_of }
 import ./lexicon { Link }
 import ./making { Wish, make_night }
 import ./night { best_route }
