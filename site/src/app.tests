@@ -1,5 +1,5 @@
 import test_tabs { css, open_tab, wait }
-import ./player { chain, drift_to }
+import ./player { chain, clock, drift_to }
 
 with test_tabs
 
@@ -7,6 +7,22 @@ test "the first night starts at RENT, four links from its dream" {
   tab = open_tab("/")
   expect tab.texts(css(".trail span")) == ["RENT", "4 links away", "COMET"]
   expect tab.texts(css(".current")) == ["RENT"]
+}
+
+test "the night in README.md plays as it's shown there" {
+  tab = open_tab("/")
+  for (word, said, time) in [
+    ("RANT", "Jolted awake!", "11:25"),
+    ("CASH", "CASH shares the category “money” with RENT.", "11:28"),
+    ("CASE", "CASE is one letter from CASH.", "11:31"),
+    ("SPACE", "SPACE rhymes with CASE.", "11:34"),
+    ("COMET", "Asleep at 11:37, dreaming of COMET", "11:37"),
+  ] {
+    drift_to(tab, word)
+    expect tab.is_visible(said) and clock(tab) == time
+    expect tab.texts(css(".connection")).join("")
+      == if word == "RANT" { "RANT shares the category “quarrels” with LIE" } else { "" }
+  }
 }
 
 test "each step names the link that allowed it" {
